@@ -1,0 +1,90 @@
+// One ball's endless round: from a hand, up, down on to a drum, and on to the next hand.
+import ./kit { Drum }
+import ./pulse { Pulse }
+
+pub const lowest = 2
+pub const highest = 8
+
+// The beats that a ball takes from one hand to the next. It strikes its drum one beat before it's
+// caught, and spends the last beat bouncing.
+pub type Height = Int where lowest <= it <= highest
+
+pub type HandCount = Int where it >= 2
+
+// Hands are numbered from 0. A ball leaves the last of its `hands` on the beat `start`, and is then
+// passed round all of them in order. Hands that grow later take no part in its round.
+pub data Throw { start: Int, height: Height, drum: Drum, hands: HandCount }
+
+// Two balls that would land in one hand on one beat.
+pub data Clash { beat: Int, hand: Int }
+
+// What a catch is. Every claim about clashes rests on this definition.
+pub spec fn Throw.is_caught(self, hand: Int, beat: Int) -> Bool {
+  elapsed = beat - @start
+  elapsed > 0 and elapsed % @height == 0 and (elapsed / @height - 1) % @hands == hand
+}
+
+pub spec fn clash_at(a: Throw, b: Throw, hand: Int, beat: Int) -> Bool {
+  a.is_caught(hand, beat) and b.is_caught(hand, beat)
+}
+
+pub spec fn never_clash(a: Throw, b: Throw) -> Bool {
+  every hand: Int {
+    every beat: Int { not clash_at(a, b, hand, beat) }
+  }
+}
+
+// The hand that catches the ball on this beat, if any does.
+pub fn Throw.catcher(self, beat: Int) -> Int? {
+  claim every hand: Int {
+    (result is some(catcher) and catcher == hand) == @is_caught(hand, beat)
+  }
+
+  elapsed = beat - @start
+  if elapsed <= 0 or elapsed % @height != 0 { return none }
+  (elapsed / @height - 1) % @hands
+}
+
+// The beats on which one of its hands catches the ball.
+fn Throw.visits(self, hand: Int) -> Pulse {
+  require 0 <= hand < @hands
+  claim every beat: Int { result.has(beat) == @is_caught(hand, beat) }
+
+  Pulse { first: @start + (hand + 1) * @height, period: @hands * @height }
+}
+
+// This is much quicker than finding the first clash.
+pub fn Throw.clashes_with(self, other: Throw) -> Bool {
+  claim result or never_clash(self, other)
+
+  for hand in 0..min(@hands, other.hands) {
+    if @visits(hand).meets(other.visits(hand)) { return true }
+  }
+
+  false
+}
+
+pub fn Throw.first_clash(self, other: Throw) -> Clash? {
+  claim if result is some(clash) { clash_at(self, other, clash.hand, clash.beat) }
+  claim every hand: Int {
+    every beat: Int {
+      if clash_at(self, other, hand, beat) { result is some(clash) and clash.beat <= beat }
+    }
+  }
+
+  var first: Clash? = none
+  for hand in 0..min(@hands, other.hands) {
+    invariant if first is some(clash) { clash_at(self, other, clash.hand, clash.beat) }
+    invariant every done in 0..hand {
+      every beat: Int {
+        if clash_at(self, other, done, beat) { first is some(clash) and clash.beat <= beat }
+      }
+    }
+
+    beat = @visits(hand).first_meeting(other.visits(hand)) else continue
+    if first is some(clash) and clash.beat <= beat { continue }
+    first = Clash { beat, hand }
+  }
+
+  first
+}
