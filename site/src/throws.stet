@@ -24,6 +24,11 @@ pub spec fn Throw.is_caught(self, hand: Int, beat: Int) -> Bool {
   elapsed > 0 and elapsed % @height == 0 and (elapsed / @height - 1) % @hands == hand
 }
 
+// What a strike is.
+pub spec fn Throw.is_on_drum(self, beat: Int) -> Bool {
+  beat > @start and (beat - @start) % @height == @height - 1
+}
+
 pub spec fn clash_at(a: Throw, b: Throw, hand: Int, beat: Int) -> Bool {
   a.is_caught(hand, beat) and b.is_caught(hand, beat)
 }

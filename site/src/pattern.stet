@@ -1,0 +1,92 @@
+// The balls that are in the air, and the rule for adding one.
+import ./kit { Drum }
+import ./throws { Throw, clash_at, never_clash }
+
+// A ball is known by its place in `throws`.
+pub type Pattern { pub readonly throws: List<Throw> }
+  // A hand catches at most one ball on any beat, however long the pattern runs.
+  claim every later in 0..@throws.size {
+    every earlier in 0..later { never_clash(@throws[later], @throws[earlier]) }
+  }
+
+// Why a throw can't join: on `beat`, `hand` would have to catch both it and `ball`.
+pub data Refusal { beat: Int, hand: Int, ball: Int }
+
+// A ball on a drum, about to bounce on to `hand`.
+pub data Strike { ball: Int, drum: Drum, hand: Int }
+
+pub fn Pattern.new() -> Pattern { Pattern { throws: [] } }
+
+pub fn Pattern.has_room_for(self, throw: Throw) -> Bool {
+  claim if result {
+    every other in @throws { never_clash(throw, other) }
+  }
+
+  not @throws.any(other => throw.clashes_with(other))
+}
+
+// Adds the throw, or else says why not.
+pub fn Pattern.add(edit self, throw: Throw) -> Refusal? {
+  claim (result is none) == every other in old @throws { never_clash(throw, other) }
+  claim @throws == if result is none { old @throws + [throw] } else { old @throws }
+  claim if result is some(refusal) { is_first_clash(@throws, throw, refusal) }
+
+  refusal = first_clash(@throws, throw)
+  if refusal is none { @throws.push(throw) }
+  refusal
+}
+
+// The clash is a real one, and no ball clashes in any hand on an earlier beat.
+pub spec fn is_first_clash(others: [Throw], throw: Throw, refusal: Refusal) -> Bool {
+  0 <= refusal.ball < others.size
+    and clash_at(throw, others[refusal.ball], refusal.hand, refusal.beat)
+    and every other in others { is_clear_before(throw, other, refusal.beat) }
+}
+
+spec fn is_clear_before(a: Throw, b: Throw, limit: Int) -> Bool {
+  every hand: Int {
+    every beat: Int { beat >= limit or not clash_at(a, b, hand, beat) }
+  }
+}
+
+fn first_clash(others: [Throw], throw: Throw) -> Refusal? {
+  claim match result {
+    some(refusal) => is_first_clash(others, throw, refusal)
+    none => every other in others { never_clash(throw, other) }
+  }
+
+  var first: Refusal? = none
+  for ball, other in others {
+    invariant match first {
+      some(refusal) => is_first_clash(others[..ball], throw, refusal)
+      none => every done in others[..ball] { never_clash(throw, done) }
+    }
+
+    clash = throw.first_clash(other) else continue
+    if first is some(refusal) and refusal.beat <= clash.beat { continue }
+    first = Refusal { beat: clash.beat, hand: clash.hand, ball }
+  }
+
+  first
+}
+
+// The balls that come down on a drum on this beat.
+pub fn Pattern.strikes(self, beat: Int) -> List<Strike> {
+  claim every strike in result { @is_strike(strike, beat) }
+  claim result.size == @throws.count(throw => throw.is_on_drum(beat))
+
+  var strikes = List<Strike>()
+  for ball, throw in @throws {
+    hand = throw.catcher(beat + 1) else continue
+    strikes.push(Strike { ball, drum: throw.drum, hand })
+  }
+
+  strikes
+}
+
+pub spec fn Pattern.is_strike(self, strike: Strike, beat: Int) -> Bool {
+  @throws.get(strike.ball) is some(throw) and throw.drum == strike.drum and throw.is_on_drum(beat)
+}
+
+// How many different heights are in the air.
+pub fn Pattern.variety(self) -> Int { Set.of(@throws.map(throw => throw.height)).size }
