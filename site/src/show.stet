@@ -1,0 +1,137 @@
+// The rules of a performance, a whole beat at a time.
+import ./kit { Drum }
+import ./pattern { Pattern, Refusal, Strike, is_first_clash }
+import ./throws { HandCount, Height, Throw, highest, lowest }
+
+pub const chorus_beats = 32
+pub const bar_beats = 4
+
+// The show ends at this many refused throws, or if a chorus ends with this many balls unthrown.
+pub const max_drops = 3
+pub const max_waiting = 2
+
+// The next ball takes this long to reach the hand, so a double click throws only one.
+const reload_beats = 2
+
+pub data Aim { drum: Drum, height: Height }
+pub type Ending = too_many_drops | too_many_waiting
+pub type Outcome = joined | refused(Refusal) | no_ball
+
+pub type Show {
+  pub readonly pattern: Pattern,
+  pub readonly beat: Int = 1,
+  pub readonly chorus: Int = 1,
+  pub readonly next_chorus_on: Int = 1 + chorus_beats,
+  pub readonly arms: HandCount = 2,
+  pub readonly waiting: Int = 2,
+  pub readonly ready_on: Int = 1,
+  pub readonly drops: Int = 0,
+  pub readonly applause: Int = 0,
+  pub readonly ending: Ending? = none,
+}
+  // Every chorus adds an arm and a ball, and no ball is ever lost.
+  claim @arms == @chorus + 1 and @pattern.throws.size + @waiting == @chorus + 1
+  // No ball is bound for a hand that the drummer hasn't got.
+  claim every throw in @pattern.throws { throw.hands <= @arms }
+  claim 0 <= @waiting <= max_waiting and 0 <= @drops <= max_drops
+  claim (@drops == max_drops) == (@ending is some(:too_many_drops))
+  claim @beat < @next_chorus_on <= @beat + chorus_beats
+
+pub fn Show.new() -> Show { Show { pattern: Pattern() } }
+
+// The count begins with the first throw, so there's time to aim it.
+pub fn Show.is_under_way(self) -> Bool { @ending is none and not @pattern.throws.is_empty() }
+
+pub fn Show.has_ball_ready(self) -> Bool { @ending is none and @waiting > 0 and @beat >= @ready_on }
+
+// What would be thrown if the ball were let go now.
+pub fn Show.planned(self, aim: Aim) -> Throw {
+  Throw { start: @beat, height: aim.height, drum: aim.drum, hands: @arms }
+}
+
+pub fn Show.throw(edit self, aim: Aim) -> Outcome {
+  spec planned = old @planned(aim)
+  claim (result is :no_ball) == not old @has_ball_ready()
+
+  // A player who throws on an open beat is never refused.
+  claim if old @is_open(aim.height, old @beat) { result is :joined }
+  claim match result {
+    :joined => @pattern.throws == old @pattern.throws + [planned] and @drops == old @drops
+    :refused(refusal) => @pattern.throws == old @pattern.throws
+      and @drops == old @drops + 1
+      and is_first_clash(@pattern.throws, planned, refusal)
+    :no_ball => identical(self, old self)
+  }
+
+  if not @has_ball_ready() { return :no_ball }
+  throw = @planned(aim)
+  @ready_on = @beat + reload_beats
+  if @pattern.add(throw) is some(refusal) {
+    @drops += 1
+    if @drops == max_drops { @ending = :too_many_drops }
+    return :refused(refusal)
+  }
+
+  @waiting -= 1
+  :joined
+}
+
+// Moves on to the next beat, and returns the strikes that fall on it.
+pub fn Show.tick(edit self) -> List<Strike> {
+  claim @pattern.throws == old @pattern.throws
+  claim every strike in result { @pattern.is_strike(strike, @beat) }
+  claim if @is_under_way() { @beat == old @beat + 1 } else { result.is_empty() }
+  claim @chorus == old @chorus + (if @beat == old @next_chorus_on { 1 } else { 0 })
+
+  // A player who keeps up is never stopped by the clock.
+  claim @ending == old @ending or (@waiting == max_waiting and @beat + 1 == @next_chorus_on)
+
+  if not @is_under_way() { return [] }
+  if @beat + 1 == @next_chorus_on {
+    if @waiting == max_waiting {
+      @ending = :too_many_waiting
+      return []
+    }
+
+    @next_chorus_on += chorus_beats
+    @chorus += 1
+    @arms += 1
+    @waiting += 1
+  }
+
+  @beat += 1
+  strikes = @pattern.strikes(@beat)
+  @applause += strikes.size * @pattern.variety()
+  strikes
+}
+
+// Cuts the chorus short at the end of this bar.
+pub fn Show.hurry(edit self) {
+  @next_chorus_on = @beat + 1 + (@next_chorus_on - @beat - 1) % bar_beats
+}
+
+// Whether there'll be a ball to throw on a beat of this chorus or the next, and room for it at
+// this height, if nothing is thrown before then.
+pub fn Show.is_open(self, height: Height, beat: Int) -> Bool {
+  if @ending is not none or beat < @ready_on { return false }
+  is_this_chorus = beat < @next_chorus_on
+  has_ball = if is_this_chorus { @waiting > 0 } else { @waiting < max_waiting }
+  hands = if is_this_chorus { @arms } else { @arms + 1 }
+
+  // The drum makes no difference to the catches.
+  has_ball and @pattern.has_room_for(Throw { start: beat, height, drum: :kick, hands })
+}
+
+// Whether a ball is waiting that can't be thrown at any height in what's left of this chorus.
+pub fn Show.is_stuck(self) -> Bool {
+  for beat in @beat..@next_chorus_on {
+    for height in lowest..=highest {
+      if @is_open(height, beat) { return false }
+    }
+  }
+
+  @waiting > 0
+}
+
+// The beats in a minute, for a drummer with this many arms.
+pub fn tempo(arms: Int) -> Int { min(150 + 8 * (arms - 2), 270) }
