@@ -1,0 +1,31 @@
+// The balls in the air.
+import ./layout { Point }
+import ./scene { Scene }
+
+const radius = 13.0
+const trail_steps = 9
+const trail_step_beats = 0.035
+
+pub view Balls(scene: Scene) {
+  for number, throw in scene.pattern.throws key number {
+    trail = List.filled_by(
+      trail_steps,
+      step => scene.ball_at(throw, scene.now - F64(step) * trail_step_beats).pair(),
+    )
+
+    <g class="juggled tone-{throw.drum.name}">
+      <path class="trail" d="M{trail.join(" L")}" stroke-width="6"/>
+      <path class="trail" d="M{trail[..trail_steps / 2 + 1].join(" L")}" stroke-width="15"/>
+      <Ball at={scene.ball_at(throw, scene.now)}/>
+    </g>
+  }
+}
+
+// It takes its color from the element round it.
+pub view Ball(at: Point) {
+  <g class="ball" transform="translate({at.pair()})">
+    <circle r={radius + 7.0} opacity="0.18"/>
+    <circle r={radius} stroke="#1b0f2e" stroke-width="2"/>
+    <circle cx="-4" cy="-5" r="3.5" fill="#fff" opacity="0.8"/>
+  </g>
+}
