@@ -74,7 +74,7 @@ pub fn Scene.since_catch(self, hand: Int) -> F64? {
   if is_catching { @now - F64(beat) } else { none }
 }
 
-fn Scene.is_played(self, beat: Int) -> Bool {
+pub fn Scene.is_played(self, beat: Int) -> Bool {
   not (@spilled_at is some(moment) and F64(beat) > moment)
 }
 

@@ -1,0 +1,27 @@
+// Sends each strike to the speaker a little before the ball lands, so that it sounds on the beat.
+import ./pattern { Pattern }
+import ./scene { Scene, whole }
+import ./speaker { Speaker }
+
+var cued_beat: Int? = none
+
+// Call this on each frame while there should be sound.
+pub fn follow(scene: Scene, frame_time: F64, beat_ms: F64) {
+  beat = whole(scene.now + 0.5)
+  beats_left = F64(beat) - scene.now
+  if @cued_beat == beat or beats_left < 0.0 or not scene.is_played(beat) { return }
+  @cued_beat = beat
+  sound_strikes(scene.pattern, beat, frame_time + beats_left * beat_ms)
+}
+
+// Call this when the balls stop or are replaced, since a strike that's been cued may not happen.
+pub fn interrupt() {
+  Speaker.cancel()
+  @cued_beat = none
+}
+
+pub fn sound_strikes(pattern: Pattern, beat: Int, at: F64) {
+  claim before Speaker.play(strike, _) { pattern.is_strike(strike, beat) }
+
+  for strike in pattern.strikes(beat) { Speaker.play(strike, at) }
+}
