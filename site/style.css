@@ -24,14 +24,31 @@
 
 body { background: var(--night); color: var(--cream) }
 
-.theater { display: grid; height: 100dvh }
+button.primary { background: var(--gold); color: var(--ink); font-weight: 700 }
+button.primary:hover { background: #ffdb85 }
+
+.theater {
+  display: grid;
+  grid-template: "stage panel" minmax(0, 1fr) "prompter panel" auto / minmax(0, 1fr) 20rem;
+  height: 100dvh;
+}
 
 .stage {
+  grid-area: stage;
   container-type: size;
+  position: relative;
   display: grid;
   place-items: end center;
-  overflow: hidden;
+  overflow: clip;
   background: var(--ink);
 }
 
-.stage > svg { width: min(100cqw, 100cqh * 1000 / 760); overflow: visible }
+/* A scalloped valance hangs along the top of the stage. */
+.stage::after {
+  content: "";
+  position: absolute;
+  inset: 0 0 auto;
+  height: 3.4cqh;
+  background: radial-gradient(52% 100% at top, #6d1830, #b02a45 84%, var(--gold) 86% 95%, #0000 98%) center / 10cqh 100%;
+  pointer-events: none;
+}

@@ -1,15 +1,7 @@
 import test_tabs { css, open_tab, wait }
-import ./pattern { Strike }
+import ./playing { SilentSpeaker, figures, news, start_show, throw, wait_for_beat }
 
 with test_tabs, Speaker = SilentSpeaker {}
-
-type SilentSpeaker {}
-
-SilentSpeaker is Speaker {
-  fn wake(self) {}
-  fn play(self, _strike: Strike, _at: F64) {}
-  fn cancel(self) {}
-}
 
 test "the page opens on a drummer with eight arms and eight balls" {
   tab = open_tab("/")
@@ -20,10 +12,96 @@ test "the house pattern is silent except while someone listens" {
   tab = open_tab("/")
   wait(1s)
   expect Speaker.play.calls.is_empty()
-  tab.click("Listen")
+  tab.click("Listen to this pattern")
   wait(1s)
-  tab.click("Listen")
+  tab.click("Stop listening")
   strikes = Speaker.play.calls.size
   wait(1s)
   expect strikes > 0 and Speaker.play.calls.size == strikes
+}
+
+test "a show is still and silent until the first throw" {
+  tab = open_tab("/")
+  tab.click("Listen to this pattern")
+  tab.click("Start the show")
+  strikes = Speaker.play.calls.size
+  wait(5s)
+  expect figures(tab)
+    == ["Applause 0", "Per strike +0", "Chorus 1", "Beat 1", "Tempo 150", "Drops 0 of 3"]
+  expect tab.count(css(".glove")) == 2 and tab.count(css(".waiting")) == 2
+  expect Speaker.play.calls.size == strikes
+}
+
+test "two throws interlock, and each drum sounds on just the beats when it's struck" {
+  tab = start_show()
+  throw(tab, :kick, 4)
+  expect news(tab) == "Kick joins in, every 4 beats."
+  wait_for_beat(tab, 4)
+  throw(tab, :snare, 6)
+  wait_for_beat(tab, 16)
+
+  // A beat lasts 400 ms, and the first strike is on beat 4.
+  first = Speaker.play.calls[0].args.at
+  heard = Speaker.play.calls.map(
+    call => "{call.args.strike.drum.name} {(4.0 + (call.args.at - first) / 400.0).to_fixed(2)}"
+  )
+  expect heard
+    == ["kick 4.00", "kick 8.00", "snare 9.00", "kick 12.00", "snare 15.00", "kick 16.00"]
+  expect figures(tab)[..2] == ["Applause 11", "Per strike +2"]
+}
+
+test "a refusal names the first clashing beat, and the refused ball makes no sound" {
+  tab = start_show()
+  throw(tab, :kick, 4)
+  wait_for_beat(tab, 4)
+
+  // Hand 1 catches the kick on 5, 13, 21, 29 and 37, and would catch this on 7, 13 and 19.
+  throw(tab, :snare, 3)
+  expect news(tab) == "Refused! On beat 13, hand 1 already catches a kick ball."
+  expect figures(tab).has("Drops 1 of 3")
+  wait_for_beat(tab, 14)
+  expect tab.count(css(".juggled")) == 1 and tab.count(css(".waiting")) == 1
+  expect Speaker.play.calls.all(call => call.args.strike.drum == :kick)
+}
+
+test "the mouse aims, a right click throws nothing, and a double click throws one ball" {
+  tab = start_show()
+  tab.point_at(css("#stage"), 631.0, 188.0)
+  tab.right_click(css("#stage"))
+  expect tab.texts(css(".aimed.drum")) == ["Hi-hat"] and tab.count(css(".juggled")) == 0
+  tab.point_at(css("#stage"), 631.0, 188.0)
+  tab.double_click(css("#stage"))
+  expect news(tab) == "Hi-hat joins in, every 5 beats."
+  expect tab.count(css(".juggled")) == 1 and figures(tab).has("Drops 0 of 3")
+}
+
+test "the second chorus brings a third arm, a ball and a quicker tempo" {
+  tab = start_show()
+  throw(tab, :kick, 4)
+  wait_for_beat(tab, 4)
+  throw(tab, :hat, 2)
+  wait_for_beat(tab, 32)
+  expect tab.count(css(".glove")) == 2 and tab.count(css(".waiting")) == 0
+  wait_for_beat(tab, 34)
+  expect tab.count(css(".glove")) == 3 and tab.count(css(".waiting")) == 1
+  expect figures(tab)[2..5] == ["Chorus 2", "Beat 34", "Tempo 158"]
+}
+
+test "a finger throws where it's lifted, and not if the touch is interrupted" {
+  tab = start_show()
+  tab.finger_down(css("#stage"), 105.0, 232.0)
+  tab.cancel_touch()
+  tab.finger_down(css("#stage"), 105.0, 232.0)
+  tab.finger_move(css("#stage"), 368.0, 100.0)
+  expect tab.count(css(".juggled")) == 0
+  tab.finger_up()
+  expect news(tab) == "Snare joins in, every 7 beats."
+}
+
+test "holding the space bar throws one ball" {
+  tab = start_show()
+  tab.key_down("space")
+  wait_for_beat(tab, 4)
+  tab.key_repeat("space")
+  expect tab.count(css(".juggled")) == 1
 }

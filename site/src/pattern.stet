@@ -90,3 +90,5 @@ pub spec fn Pattern.is_strike(self, strike: Strike, beat: Int) -> Bool {
 
 // How many different heights are in the air.
 pub fn Pattern.variety(self) -> Int { Set.of(@throws.map(throw => throw.height)).size }
+
+pub fn Pattern.hands_needed(self) -> Int { @throws.map(throw => throw.hands).max() else 2 }

@@ -1,0 +1,88 @@
+// The state of the page, and the clock that moves it.
+import ./house { house_pattern }
+import ./layout { Layout }
+import ./pattern { Refusal }
+import ./scene { Scene, whole }
+import ./show { Aim, Show, tempo }
+import ./sound_track
+import ./speaker { Speaker }
+import ./throws { Throw }
+
+// A ball that the player let go at the time `at`, and what became of it.
+pub data Attempt { throw: Throw, at: F64, refusal: Refusal? }
+
+// This is under half of the quickest beat, so a slow frame never skips a strike.
+const longest_frame_ms = 100.0
+
+// In the lobby, the drummer juggles a finished pattern without the player.
+pub var is_in_lobby = true
+pub var is_listening = false
+var lobby_pattern = house_pattern()
+
+pub var performance = Show()
+pub var aim = Aim { drum: :kick, height: 4 }
+pub var attempt: Attempt? = none
+
+// The time in beats. The performance's own beat is the nearest whole one, so that a throw can be a
+// little early or late.
+var now = 64.0
+var grown_arms = 8.0
+
+pub live pattern = if @is_in_lobby { @lobby_pattern } else { @performance.pattern }
+pub live arms = if @is_in_lobby { @lobby_pattern.hands_needed() } else { @performance.arms }
+pub live is_playing = not @is_in_lobby and @performance.ending is none
+
+pub fn scene_in(layout: Layout) -> Scene {
+  Scene { layout, pattern: @pattern, arms: @grown_arms, now: @now }
+}
+
+task keep_time {
+  run while @is_in_lobby or @performance.is_under_way()
+
+  var last_frame = await Window.next_frame()
+  loop {
+    frame = await Window.next_frame()
+    advance(min(frame - last_frame, longest_frame_ms) / beat_ms())
+    if @is_listening or not @is_in_lobby {
+      sound_track.follow(scene_in(layout.wide), frame, beat_ms())
+    }
+
+    last_frame = frame
+  }
+}
+
+fn beat_ms() -> F64 { 60_000.0 / F64(tempo(@arms)) }
+
+fn advance(beats: F64) {
+  @now += beats
+  @grown_arms = min(@grown_arms + beats, F64(@arms))
+  if @is_playing and whole(@now + 0.5) > @performance.beat { _ = @performance.tick() }
+}
+
+pub fn toggle_listening() {
+  @is_listening = not @is_listening
+  if @is_listening { Speaker.wake() } else { sound_track.interrupt() }
+}
+
+pub fn start() {
+  sound_track.interrupt()
+  Speaker.wake()
+  @is_in_lobby = false
+  @performance = Show()
+  @attempt = none
+  @now = F64(@performance.beat)
+  @grown_arms = F64(@performance.arms)
+  Window.focus("stage")
+}
+
+pub fn take_aim(aim: Aim) { @aim = aim }
+
+pub fn let_go() {
+  if not @is_playing { return }
+  throw = @performance.planned(@aim)
+  match @performance.throw(@aim) {
+    :joined => @attempt = Attempt { throw, at: @now, refusal: none }
+    :refused(refusal) => @attempt = Attempt { throw, at: @now, refusal }
+    :no_ball => {}
+  }
+}

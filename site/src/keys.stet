@@ -1,0 +1,35 @@
+// Playing from the keyboard.
+import widgets/shortcuts { Command }
+import ./game
+import ./kit { Drum }
+import ./show { Aim }
+import ./throws { highest, lowest }
+
+pub type Order = left | right | higher | lower | throw
+
+pub const playing_commands: List<Command<Order>> = [
+  Command { id: Order.left, label: "Aim one drum left", keys: "left" },
+  Command { id: Order.right, label: "Aim one drum right", keys: "right" },
+  Command { id: Order.higher, label: "Aim higher", keys: "up" },
+  Command { id: Order.lower, label: "Aim lower", keys: "down" },
+  Command { id: Order.throw, label: "Throw", keys: "space" },
+]
+
+var listener = shortcuts.Listener()
+
+pub fn press(event: KeyEvent) {
+  if not game.is_playing { return }
+  order = @listener.press(event, playing_commands) else return
+  match order {
+    :left => nudge(-1, 0)
+    :right => nudge(1, 0)
+    :higher => nudge(0, 1)
+    :lower => nudge(0, -1)
+    :throw => if not event.repeat { game.let_go() }
+  }
+}
+
+fn nudge(drums: Int, beats: Int) {
+  drum = Drum.all.get(Int(game.aim.drum) + drums) else game.aim.drum
+  game.take_aim(Aim { drum, height: (game.aim.height + beats).clamp(lowest, highest) })
+}

@@ -1,0 +1,42 @@
+// The balls that are still to be thrown, and where the next one would go.
+import ./balls { Ball }
+import ./game
+import ./layout { Point }
+import ./scene { Arc, Scene }
+
+const floor_y = 742.0
+
+pub view NextBall(scene: Scene) {
+  show = game.performance
+
+  if show.has_ball_ready() {
+    (flight, bounce) = scene.arcs(show.planned(game.aim), 0)
+    <g class="guide tone-{game.aim.drum.name}">
+      <path class="flight" d={flight.path()}/>
+      <path d={bounce.path()} opacity="0.5"/>
+    </g>
+  }
+  if show.waiting > 0 {
+    <g class="waiting tone-{game.aim.drum.name}"><Ball at={position(scene)}/></g>
+  }
+  if show.waiting > 1 {
+    <g class="waiting spare"><Ball at={top_of_hat(scene)}/></g>
+  }
+}
+
+fn top_of_hat(scene: Scene) -> Point { scene.layout.chest() + Point { x: -15.0, y: -198.0 } }
+
+// Between throws, a refused ball bounces off the floor and a spare one hops down from the hat.
+fn position(scene: Scene) -> Point {
+  hand = scene.hand(game.performance.arms - 1)
+  attempt = game.attempt else return hand
+  if game.performance.has_ball_ready() { return hand }
+  progress = (scene.now - attempt.at) / (F64(game.performance.ready_on) - 0.5 - attempt.at)
+  if attempt.refusal is none {
+    hat = top_of_hat(scene)
+    return Arc { from: hat, to: hand, peak: min(hat.y, hand.y) - 30.0 }.at(progress)
+  }
+
+  fallen = 1.0 - (2.0 * progress - 1.0).abs()
+  hand + Point { y: (floor_y - hand.y) * fallen * fallen }
+}

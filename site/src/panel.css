@@ -1,0 +1,24 @@
+aside {
+  grid-area: panel;
+  display: flex;
+  flex-direction: column;
+  gap: 1rem;
+  padding: 1.25rem;
+  overflow-y: auto;
+  border-left: 1px solid var(--rule);
+}
+
+h1 { margin: 0; color: var(--gold); font-size: 1.7rem; line-height: 1.05; text-shadow: 2px 2px #8f1f3a }
+h1 small { display: block; color: var(--cream); font-size: 1rem; font-style: italic; text-shadow: none }
+
+.playbill { display: grid; gap: 0.6rem }
+.playbill p { margin: 0 0 0.3rem; color: var(--faded) }
+.playbill .primary { min-height: 3rem; font-size: 1.1rem }
+
+dl { display: grid; grid-template-columns: repeat(4, 1fr); align-items: start; gap: 0.6rem 0; margin: 0 }
+dt { color: var(--faded); font-size: 0.8rem; white-space: nowrap }
+dd { margin: 0; font-size: 1.25rem; font-weight: 700; font-variant-numeric: tabular-nums; line-height: 1.2 }
+.applause { grid-column: span 3 }
+.applause dd, .rate dd { font-size: 2.25rem }
+.rate dd { color: var(--gold) }
+.alarming dd { color: var(--alarm) }

@@ -1,0 +1,45 @@
+// Steps and questions that the page's tests share.
+import test_tabs { BrowserTab, css, open_tab, wait }
+import ./kit { Drum }
+import ./pattern { Strike }
+import ./speaker { Speaker }
+
+pub data SilentSpeaker {}
+
+pub SilentSpeaker is Speaker {
+  fn wake(self) {}
+  fn play(self, _strike: Strike, _at: F64) {}
+  fn cancel(self) {}
+}
+
+pub fn start_show() -> BrowserTab {
+  tab = open_tab("/")
+  tab.set_frame_rate(12)
+  tab.click("Start the show")
+  tab
+}
+
+pub fn aim(tab: BrowserTab, drum: Drum, height: Int) {
+  for (key, times) in [("left", 6), ("down", 6), ("right", Int(drum)), ("up", height - 2)] {
+    for _ in 0..times { tab.press(key) }
+  }
+}
+
+pub fn throw(tab: BrowserTab, drum: Drum, height: Int) {
+  aim(tab, drum, height)
+  tab.press("space")
+}
+
+pub fn figures(tab: BrowserTab) -> List<Text> { tab.texts(css("aside dl > div")) }
+
+pub fn news(tab: BrowserTab) -> Text { tab.texts(css(".news")).join("") }
+
+// This returns as the count changes, which is nearly half a beat before the beat itself.
+pub fn wait_for_beat(tab: BrowserTab, beat: Int) {
+  for _ in 0..1000 {
+    if figures(tab).has("Beat {beat}") { return }
+    wait(80ms)
+  }
+
+  panic("beat {beat} never came")
+}

@@ -1,0 +1,59 @@
+// The picture of the stage, and the pointer that aims and throws on it.
+import ./balls { Balls }
+import ./drummer { Drummer }
+import ./drums { DrumKit }
+import ./game
+import ./layout { Point, stage_height, wide }
+import ./next_ball { NextBall }
+import ./scenery { Scenery }
+import ./show { max_drops, max_waiting }
+
+pub view Stage() {
+  var layout = wide
+
+  // A mouse throws as its button goes down. A finger can't aim without touching, so it throws as
+  // it's lifted.
+  var finger: Int? = none
+
+  live scene = game.scene_in(@layout)
+  live is_worried = game.is_playing
+    and game.performance.is_under_way()
+    and (game.performance.waiting == max_waiting or game.performance.drops == max_drops - 1)
+
+  fn aim(event: PointerEvent) {
+    if not game.is_playing or (@finger is some(id) and id != event.id) { return }
+    game.take_aim(@layout.aim_at(Point { x: event.x, y: event.y } * (@layout.width / event.width)))
+  }
+
+  fn press(event: PointerEvent) {
+    if event.button != 0 or not game.is_playing { return }
+    @finger = if event.touch or event.pen { event.id } else { none }
+    aim(event)
+    if @finger is none { game.let_go() }
+  }
+
+  fn lift(event: PointerEvent) {
+    if @finger != event.id { return }
+    @finger = none
+    game.let_go()
+  }
+
+  <svg
+    id="stage"
+    class.playing={game.is_playing}
+    viewBox="0 0 {@layout.width} {stage_height}"
+    role="img"
+    tabindex="-1"
+    aria-label="A drummer with {game.arms} arms, juggling {game.pattern.throws.size.with_noun("ball", "balls")}"
+    on.pointermove={aim(event)}
+    on.pointerdown={press(event)}
+    on.pointerup={lift(event)}
+    on.pointercancel={@finger = none}
+  >
+    <Scenery layout={@layout}/>
+    <Drummer scene={@scene} is_worried={@is_worried}/>
+    <DrumKit scene={@scene} aimed={if game.is_playing { game.aim.drum } else { none }}/>
+    if game.is_playing { <NextBall scene={@scene}/> }
+    <Balls scene={@scene}/>
+  </svg>
+}
