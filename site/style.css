@@ -1,6 +1,6 @@
 @import "stet/look";
 
-@palette { color: #ffc94d }
+@palette { color: #9a6bff }
 
 :root {
   --ink: #1b0f2e;
@@ -22,7 +22,7 @@
 .tone-pan { --tone: #3fe0c5 }
 .tone-bell { --tone: #e08cff }
 
-body { background: var(--night); color: var(--cream) }
+body, .theater { background: var(--night); color: var(--cream) }
 
 button.primary { background: var(--gold); color: var(--ink); font-weight: 700 }
 button.primary:hover { background: #ffdb85 }

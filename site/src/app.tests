@@ -1,5 +1,5 @@
-import test_tabs { css, open_tab, wait }
-import ./playing { SilentSpeaker, figures, news, start_show, throw, wait_for_beat }
+import test_tabs { BrowserTab, css, open_tab, wait }
+import ./playing { SilentSpeaker, aim, figures, news, start_show, throw, wait_for_beat }
 
 with test_tabs, Speaker = SilentSpeaker {}
 
@@ -104,4 +104,51 @@ test "holding the space bar throws one ball" {
   wait_for_beat(tab, 4)
   tab.key_repeat("space")
   expect tab.count(css(".juggled")) == 1
+}
+
+// How many beats ahead each light on the aimed line is, for the next ten beats.
+fn lights(tab: BrowserTab) -> List<Int> {
+  List
+    .filled_by(10, ahead => ahead)
+    .filter(ahead => tab.count(css(".lights.aimed circle[cx='{44 * ahead}']")) == 1)
+}
+
+test "the lights are on the beats when a throw at that height would join" {
+  tab = start_show()
+  throw(tab, :kick, 4)
+
+  // The next ball isn't in the hand until beat 3, and beat 9 would double the kick.
+  expect lights(tab) == [2, 3, 4, 5, 6, 7, 9]
+  wait_for_beat(tab, 3)
+  aim(tab, :kick, 3)
+  expect lights(tab).is_empty()
+  aim(tab, :kick, 2)
+  expect lights(tab) == [1, 3, 5, 7, 9] and tab.count(css(".sight.open")) == 0
+  wait_for_beat(tab, 4)
+  expect lights(tab) == [0, 2, 4, 6, 8] and tab.count(css(".sight.open")) == 1
+}
+
+test "a height loses its star once it's in the air" {
+  tab = start_show()
+  throw(tab, :kick, 4)
+  expect tab.texts(css(".line")) == ["2★", "3★", "4", "5★", "6★", "7★", "8★"]
+}
+
+test "a player with no room is told so, and can skip to the next chorus but not to the end" {
+  tab = start_show()
+  expect tab.is_disabled("Next chorus")
+  throw(tab, :kick, 2)
+  wait_for_beat(tab, 4)
+  throw(tab, :hat, 2)
+  tab.click("Next chorus")
+  wait_for_beat(tab, 5)
+  expect figures(tab).has("Chorus 2")
+    and tab.has_text(css(".advice"), "Nothing fits in this chorus.")
+  tab.press("n")
+  expect tab.texts(css(".chorus")) == ["Chorus 3"]
+  wait_for_beat(tab, 9)
+  expect tab.has_text(css(".advice"), "Two balls are waiting!") and tab.is_disabled("Next chorus")
+  tab.press("n")
+  wait_for_beat(tab, 30)
+  expect tab.texts(css(".chorus")) == ["Curtain!"]
 }

@@ -3,7 +3,7 @@ import ./house { house_pattern }
 import ./layout { Layout }
 import ./pattern { Refusal }
 import ./scene { Scene, whole }
-import ./show { Aim, Show, tempo }
+import ./show { Aim, Show, bar_beats, tempo }
 import ./sound_track
 import ./speaker { Speaker }
 import ./throws { Throw }
@@ -31,6 +31,11 @@ var grown_arms = 8.0
 pub live pattern = if @is_in_lobby { @lobby_pattern } else { @performance.pattern }
 pub live arms = if @is_in_lobby { @lobby_pattern.hands_needed() } else { @performance.arms }
 pub live is_playing = not @is_in_lobby and @performance.ending is none
+
+// Hurrying is never offered when it would end the show.
+pub live can_hurry = @is_playing
+  and not @performance.is_overloaded()
+  and @performance.next_chorus_on - @performance.beat > bar_beats
 
 pub fn scene_in(layout: Layout) -> Scene {
   Scene { layout, pattern: @pattern, arms: @grown_arms, now: @now }
@@ -76,6 +81,10 @@ pub fn start() {
 }
 
 pub fn take_aim(aim: Aim) { @aim = aim }
+
+pub fn hurry() {
+  if @can_hurry { @performance.hurry() }
+}
 
 pub fn let_go() {
   if not @is_playing { return }

@@ -5,7 +5,7 @@ import ./kit { Drum }
 import ./show { Aim }
 import ./throws { highest, lowest }
 
-pub type Order = left | right | higher | lower | throw
+pub type Order = left | right | higher | lower | throw | hurry
 
 pub const playing_commands: List<Command<Order>> = [
   Command { id: Order.left, label: "Aim one drum left", keys: "left" },
@@ -13,6 +13,7 @@ pub const playing_commands: List<Command<Order>> = [
   Command { id: Order.higher, label: "Aim higher", keys: "up" },
   Command { id: Order.lower, label: "Aim lower", keys: "down" },
   Command { id: Order.throw, label: "Throw", keys: "space" },
+  Command { id: Order.hurry, label: "Next chorus", keys: "n" },
 ]
 
 var listener = shortcuts.Listener()
@@ -25,6 +26,7 @@ pub fn press(event: KeyEvent) {
     :right => nudge(1, 0)
     :higher => nudge(0, 1)
     :lower => nudge(0, -1)
+    :hurry => game.hurry()
     :throw => if not event.repeat { game.let_go() }
   }
 }

@@ -13,3 +13,4 @@ p { margin: 0 }
 .news { font-size: 1.05rem; font-weight: 700 }
 .refused { color: var(--alarm) }
 .advice { color: var(--faded) }
+button { flex: none }

@@ -1,7 +1,7 @@
 // The strip under the stage, which says what's just happened and what to do next.
 import ./game { Attempt }
 import ./pattern { Pattern }
-import ./show { Show, max_waiting }
+import ./show { Show }
 
 pub view Prompter() {
   <div class="prompter">
@@ -22,6 +22,9 @@ pub view Prompter() {
         <p class="advice">{advice(game.performance)}</p>
       }
     </div>
+    if game.is_playing {
+      <button disabled={not game.can_hurry} on.click={game.hurry()}>"Next chorus"</button>
+    }
   </div>
 }
 
@@ -34,17 +37,12 @@ fn news(attempt: Attempt, pattern: Pattern) -> Text {
 
 fn advice(show: Show) -> Text {
   if show.ending is not none { return "The show is over." }
-  if not show.is_under_way() {
-    return "The higher you throw, the more beats the ball takes to come round."
+  if not show.is_under_way() { return "The higher you throw, the more beats it takes." }
+  match (show.waiting, show.is_stuck()) {
+    (0, _) => "The next chorus brings another arm and another ball."
+    (1, false) => "Throw as a light reaches the ring. A height with a ★ earns more applause."
+    (1, true) => "Nothing fits in this chorus. Hold the ball, and another arm may make room."
+    (_, false) => "Two balls are waiting! Throw one as a light reaches the ring."
+    (_, true) => "Two balls are waiting, and nothing fits. This is the finale!"
   }
-
-  if show.waiting == 0 {
-    return "Enjoy it. The next chorus brings another arm and another ball."
-  }
-
-  if show.waiting == max_waiting {
-    return "Two balls are waiting. Throw one in this chorus, or the show ends."
-  }
-
-  "Hand {show.arms} has a ball."
 }

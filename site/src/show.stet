@@ -44,6 +44,9 @@ pub fn Show.is_under_way(self) -> Bool { @ending is none and not @pattern.throws
 
 pub fn Show.has_ball_ready(self) -> Bool { @ending is none and @waiting > 0 and @beat >= @ready_on }
 
+// The show will end with this chorus unless a ball is thrown.
+pub fn Show.is_overloaded(self) -> Bool { @waiting == max_waiting }
+
 // What would be thrown if the ball were let go now.
 pub fn Show.planned(self, aim: Aim) -> Throw {
   Throw { start: @beat, height: aim.height, drum: aim.drum, hands: @arms }
@@ -88,7 +91,7 @@ pub fn Show.tick(edit self) -> List<Strike> {
 
   if not @is_under_way() { return [] }
   if @beat + 1 == @next_chorus_on {
-    if @waiting == max_waiting {
+    if @is_overloaded() {
       @ending = :too_many_waiting
       return []
     }

@@ -6,7 +6,8 @@ import ./game
 import ./layout { Point, stage_height, wide }
 import ./next_ball { NextBall }
 import ./scenery { Scenery }
-import ./show { max_drops, max_waiting }
+import ./show { max_drops }
+import ./staff { Staff }
 
 pub view Stage() {
   var layout = wide
@@ -18,7 +19,7 @@ pub view Stage() {
   live scene = game.scene_in(@layout)
   live is_worried = game.is_playing
     and game.performance.is_under_way()
-    and (game.performance.waiting == max_waiting or game.performance.drops == max_drops - 1)
+    and (game.performance.is_overloaded() or game.performance.drops == max_drops - 1)
 
   fn aim(event: PointerEvent) {
     if not game.is_playing or (@finger is some(id) and id != event.id) { return }
@@ -51,6 +52,7 @@ pub view Stage() {
     on.pointercancel={@finger = none}
   >
     <Scenery layout={@layout}/>
+    if game.is_playing { <Staff scene={@scene}/> }
     <Drummer scene={@scene} is_worried={@is_worried}/>
     <DrumKit scene={@scene} aimed={if game.is_playing { game.aim.drum } else { none }}/>
     if game.is_playing { <NextBall scene={@scene}/> }
