@@ -1,4 +1,6 @@
 // A game in which a drummer plays by juggling.
+import ./finale { Finale }
+import ./game
 import ./keys
 import ./panel { Panel }
 import ./prompter { Prompter }
@@ -14,7 +16,10 @@ claim never uses Speaker.play except [sound_track.sound_strikes]
 view Page() {
   <main class="theater dark" on.keydown={keys.press(event)}>
     <Panel/>
-    <div class="stage"><Stage/></div>
+    <div class="stage">
+      <Stage/>
+      if game.is_over and game.performance.ending is some(ending) { <Finale ending={ending}/> }
+    </div>
     <Prompter/>
   </main>
 }

@@ -1,5 +1,5 @@
 import test_tabs { BrowserTab, css, open_tab, wait }
-import ./playing { SilentSpeaker, aim, figures, news, start_show, throw, wait_for_beat }
+import ./playing { SilentSpeaker, aim, drop_three, figures, news, start_show, throw, wait_for_beat }
 
 with test_tabs, Speaker = SilentSpeaker {}
 
@@ -58,7 +58,7 @@ test "a refusal names the first clashing beat, and the refused ball makes no sou
   // Hand 1 catches the kick on 5, 13, 21, 29 and 37, and would catch this on 7, 13 and 19.
   throw(tab, :snare, 3)
   expect news(tab) == "Refused! On beat 13, hand 1 already catches a kick ball."
-  expect figures(tab).has("Drops 1 of 3")
+  expect figures(tab).has("Drops 1 of 3") and tab.texts(css(".shout")) == ["Clash on beat 13!"]
   wait_for_beat(tab, 14)
   expect tab.count(css(".juggled")) == 1 and tab.count(css(".waiting")) == 1
   expect Speaker.play.calls.all(call => call.args.strike.drum == :kick)
@@ -151,4 +151,42 @@ test "a player with no room is told so, and can skip to the next chorus but not 
   tab.press("n")
   wait_for_beat(tab, 30)
   expect tab.texts(css(".chorus")) == ["Curtain!"]
+}
+
+test "the third drop ends the show, and the falling balls make no sound" {
+  tab = start_show()
+  drop_three(tab)
+  expect tab.texts(css("section > :is(p, h2)")) == [
+    "Three drops, and down it all came.",
+    "2 applause",
+    "1 chorus, 2 arms and 1 ball in the air",
+    "★ Your best show yet ★",
+  ]
+  expect news(tab) == "Refused! On beat 29, hand 1 already catches a kick ball."
+  expect Speaker.play.calls.size == 2 and tab.stored(:local, "best-applause") == "2"
+}
+
+test "another show starts afresh, and a worse one leaves the best alone" {
+  tab = start_show()
+  drop_three(tab)
+  tab.store(:local, "best-applause", "1234")
+  tab.click("Play again")
+  expect figures(tab)
+    == ["Applause 0", "Per strike +0", "Chorus 1", "Beat 1", "Tempo 150", "Drops 0 of 3"]
+  drop_three(tab)
+  expect tab.is_visible("Your best is 1,234.") and Speaker.play.calls.size == 4
+}
+
+test "the show ends when a chorus ends with two balls waiting" {
+  tab = start_show()
+  throw(tab, :kick, 4)
+  tab.press("n")
+
+  // The second chorus is beats 5 to 36, so the kick is struck nine times in all.
+  wait(17s)
+  expect tab.texts(css("section > :is(p, h2)"))[..3] == [
+    "The chorus ended with two balls still waiting.",
+    "9 applause",
+    "2 choruses, 3 arms and 1 ball in the air",
+  ]
 }

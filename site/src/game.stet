@@ -1,4 +1,5 @@
 // The state of the page, and the clock that moves it.
+import storage
 import ./house { house_pattern }
 import ./layout { Layout }
 import ./pattern { Refusal }
@@ -14,6 +15,9 @@ pub data Attempt { throw: Throw, at: F64, refusal: Refusal? }
 // This is under half of the quickest beat, so a slow frame never skips a strike.
 const longest_frame_ms = 100.0
 
+// How long the balls take to fall off the stage at the end.
+const spill_beats = 4.5
+
 // In the lobby, the drummer juggles a finished pattern without the player.
 pub var is_in_lobby = true
 pub var is_listening = false
@@ -22,6 +26,9 @@ var lobby_pattern = house_pattern()
 pub var performance = Show()
 pub var aim = Aim { drum: :kick, height: 4 }
 pub var attempt: Attempt? = none
+
+pub live best = storage.slot("best-applause", 0)
+pub var is_new_best = false
 
 // The time in beats. The performance's own beat is the nearest whole one, so that a throw can be a
 // little early or late.
@@ -32,17 +39,26 @@ pub live pattern = if @is_in_lobby { @lobby_pattern } else { @performance.patter
 pub live arms = if @is_in_lobby { @lobby_pattern.hands_needed() } else { @performance.arms }
 pub live is_playing = not @is_in_lobby and @performance.ending is none
 
+// The last beat is played out before the drummer lets everything fall.
+live spilled_at: F64? = if @is_in_lobby or @is_playing {
+  none
+} else {
+  F64(@performance.beat) + 0.5
+}
+
+pub live is_over = @spilled_at is some(moment) and @now >= moment + spill_beats
+
 // Hurrying is never offered when it would end the show.
 pub live can_hurry = @is_playing
   and not @performance.is_overloaded()
   and @performance.next_chorus_on - @performance.beat > bar_beats
 
 pub fn scene_in(layout: Layout) -> Scene {
-  Scene { layout, pattern: @pattern, arms: @grown_arms, now: @now }
+  Scene { layout, pattern: @pattern, arms: @grown_arms, now: @now, spilled_at: @spilled_at }
 }
 
 task keep_time {
-  run while @is_in_lobby or @performance.is_under_way()
+  run while not @pattern.throws.is_empty() and not @is_over
 
   var last_frame = await Window.next_frame()
   loop {
@@ -54,6 +70,14 @@ task keep_time {
 
     last_frame = frame
   }
+}
+
+task keep_best {
+  run while @performance.ending is not none
+
+  applause = @performance.applause
+  @is_new_best = applause > @best.value
+  @best.change(it => it = max(it, applause))
 }
 
 fn beat_ms() -> F64 { 60_000.0 / F64(tempo(@arms)) }

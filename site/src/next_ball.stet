@@ -5,6 +5,7 @@ import ./layout { Point }
 import ./scene { Arc, Scene }
 
 const floor_y = 742.0
+const shout_beats = 4.0
 
 pub view NextBall(scene: Scene) {
   show = game.performance
@@ -39,4 +40,17 @@ fn position(scene: Scene) -> Point {
 
   fallen = 1.0 - (2.0 * progress - 1.0).abs()
   hand + Point { y: (floor_y - hand.y) * fallen * fallen }
+}
+
+// The player is watching the stage, so a refusal is called out there as well as under it.
+pub view Shout(scene: Scene) {
+  attempt = game.attempt else return
+  refusal = attempt.refusal else return
+  beats_left = attempt.at + shout_beats - scene.now
+
+  if beats_left > 0.0 {
+    <text class="shout" x={scene.layout.width / 2.0} y="310" opacity={min(beats_left, 1.0)}>
+      "Clash on beat {refusal.beat}!"
+    </text>
+  }
 }

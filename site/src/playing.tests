@@ -43,3 +43,14 @@ pub fn wait_for_beat(tab: BrowserTab, beat: Int) {
 
   panic("beat {beat} never came")
 }
+
+// Throws a kick on beat 1, and then three balls that can't fit. The kick is struck on 4 and 8.
+pub fn drop_three(tab: BrowserTab) {
+  throw(tab, :kick, 4)
+  for beat in [3, 5, 8] {
+    wait_for_beat(tab, beat)
+    throw(tab, :snare, 3)
+  }
+
+  wait(3s)
+}

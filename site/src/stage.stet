@@ -4,7 +4,7 @@ import ./drummer { Drummer }
 import ./drums { DrumKit }
 import ./game
 import ./layout { Point, stage_height, wide }
-import ./next_ball { NextBall }
+import ./next_ball { NextBall, Shout }
 import ./scenery { Scenery }
 import ./show { max_drops }
 import ./staff { Staff }
@@ -57,5 +57,6 @@ pub view Stage() {
     <DrumKit scene={@scene} aimed={if game.is_playing { game.aim.drum } else { none }}/>
     if game.is_playing { <NextBall scene={@scene}/> }
     <Balls scene={@scene}/>
+    <Shout scene={@scene}/>
   </svg>
 }

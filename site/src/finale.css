@@ -1,0 +1,19 @@
+section {
+  position: absolute;
+  top: 9cqh;
+  left: 50%;
+  translate: -50%;
+  width: min(30rem, 94cqw);
+  padding: 1.25rem 1rem;
+  border: 4px double var(--gold);
+  border-radius: 1rem;
+  background: #140b24ee;
+  box-shadow: 0 1rem 3rem #0008;
+  text-align: center;
+}
+
+h2 { margin: 0.2rem 0; color: var(--gold); font-size: 2.6rem; text-shadow: 2px 2px #8f1f3a }
+p { margin: 0.15rem 0; color: var(--faded) }
+.tally { color: var(--cream); font-size: 1.1rem }
+.record { color: var(--gold) }
+.row { justify-content: center; margin-top: 1rem }

@@ -1,0 +1,31 @@
+// The card that's shown when the hands can no longer keep up.
+import ./game
+import ./show { Ending }
+
+table reason(ending: Ending) -> Str {
+  :too_many_drops   => "Three drops, and down it all came."
+  :too_many_waiting => "The chorus ended with two balls still waiting."
+}
+
+pub view Finale(ending: Ending) {
+  show = game.performance
+
+  <section aria-label="The end of the show">
+    <p>{reason(ending)}</p>
+    <h2>"{show.applause.with_commas()} applause"</h2>
+    <p class="tally">
+      "{show.chorus.with_noun("chorus", "choruses")}, {show.arms} arms and "
+      "{show.pattern.throws.size.with_noun("ball", "balls")} in the air"
+    </p>
+    <p class.record={game.is_new_best}>
+      if game.is_new_best {
+        "★ Your best show yet ★"
+      } else {
+        "Your best is {game.best.value.with_commas()}."
+      }
+    </p>
+    <div class="row">
+      <button class="primary" autofocus on.click={game.start()}>"Play again"</button>
+    </div>
+  </section>
+}
