@@ -190,3 +190,30 @@ test "the show ends when a chorus ends with two balls waiting" {
     "2 choruses, 3 arms and 1 ball in the air",
   ]
 }
+
+// Reads the beats of a hand's dots off a ladder that has two columns.
+fn dots(tab: BrowserTab, selector: Str, hand: Int) -> List<Int> {
+  x = if hand == 1 { 94 } else { 218 }
+  var beats = List<Int>()
+  for rung, label in tab.texts(css(".rung")) {
+    if tab.count(css("{selector}[cx='{x}'][cy='{17 * rung}']")) == 1 {
+      beats.push(label.to_int() else panic("a rung is labeled with its beat"))
+    }
+  }
+
+  beats
+}
+
+test "the ladder shows each hand's catches, and crosses out a clash" {
+  tab = start_show()
+  aim(tab, :kick, 5)
+  expect dots(tab, ".proposed circle", 1) == [6, 16]
+  throw(tab, :kick, 4)
+  wait_for_beat(tab, 4)
+  throw(tab, :snare, 3)
+  expect dots(tab, ".caught .tone-kick", 1) == [5, 13, 21]
+  expect dots(tab, ".caught .tone-kick", 2) == [9, 17]
+  expect dots(tab, ".proposed .tone-snare", 1) == [7, 13, 19]
+  expect tab.texts(css(".rung"))[10] == "13"
+  expect tab.attribute(css(".clash"), "transform") == "translate(94 170)"
+}

@@ -32,7 +32,7 @@ pub var is_new_best = false
 
 // The time in beats. The performance's own beat is the nearest whole one, so that a throw can be a
 // little early or late.
-var now = 64.0
+pub var now = 64.0
 var grown_arms = 8.0
 
 pub live pattern = if @is_in_lobby { @lobby_pattern } else { @performance.pattern }

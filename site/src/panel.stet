@@ -1,12 +1,14 @@
 // The column beside the stage: a playbill in the lobby, and the figures during a show.
 import icons { Icon }
 import ./game
+import ./ladder { Ladder }
 import ./show { max_drops, tempo }
 
 pub view Panel() {
   <aside>
     <h1><small>"The "</small>"Juggling Drummer"</h1>
     if game.is_in_lobby { <Playbill/> } else { <Figures/> }
+    <Ladder/>
   </aside>
 }
 
