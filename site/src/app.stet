@@ -1,5 +1,6 @@
 // A game in which a drummer plays by juggling.
-import ./finale { Finale }
+import widgets/tooltips
+import ./cards { Finale, Intermission }
 import ./game
 import ./keys
 import ./panel { Panel }
@@ -18,8 +19,10 @@ view Page() {
     <Panel/>
     <div class="stage">
       <Stage/>
+      if game.is_paused { <Intermission/> }
       if game.is_over and game.performance.ending is some(ending) { <Finale ending={ending}/> }
     </div>
     <Prompter/>
+    <tooltips.Tooltips/>
   </main>
 }

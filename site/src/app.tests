@@ -66,6 +66,7 @@ test "a refusal names the first clashing beat, and the refused ball makes no sou
 
 test "the mouse aims, a right click throws nothing, and a double click throws one ball" {
   tab = start_show()
+  wait(1s)
   tab.point_at(css("#stage"), 631.0, 188.0)
   tab.right_click(css("#stage"))
   expect tab.texts(css(".aimed.drum")) == ["Hi-hat"] and tab.count(css(".juggled")) == 0
@@ -89,6 +90,7 @@ test "the second chorus brings a third arm, a ball and a quicker tempo" {
 
 test "a finger throws where it's lifted, and not if the touch is interrupted" {
   tab = start_show()
+  wait(1s)
   tab.finger_down(css("#stage"), 105.0, 232.0)
   tab.cancel_touch()
   tab.finger_down(css("#stage"), 105.0, 232.0)
@@ -216,4 +218,50 @@ test "the ladder shows each hand's catches, and crosses out a clash" {
   expect dots(tab, ".proposed .tone-snare", 1) == [7, 13, 19]
   expect tab.texts(css(".rung"))[10] == "13"
   expect tab.attribute(css(".clash"), "transform") == "translate(94 170)"
+}
+
+test "a pause takes back a strike that's about to sound, and carrying on cues it again" {
+  tab = start_show()
+  throw(tab, :kick, 4)
+  wait_for_beat(tab, 4)
+  cancels = Speaker.cancel.calls.size
+  tab.press("p")
+  tab.press("n")
+  wait(5s)
+  expect Speaker.cancel.calls.size == cancels + 1 and Speaker.play.calls.size == 1
+  expect figures(tab).has("Beat 4")
+  tab.press("space")
+  wait_for_beat(tab, 6)
+  expect Speaker.play.calls.size == 2 and tab.count(css(".juggled")) == 1
+}
+
+test "leaving the tab or opening the help pauses the show" {
+  tab = start_show()
+  throw(tab, :kick, 4)
+  tab.hide()
+  tab.show()
+  tab.click("Carry on")
+  tab.click("How to play")
+  wait(5s)
+  tab.click("Got it")
+  expect tab.is_visible("Intermission") and figures(tab).has("Beat 1")
+}
+
+test "a double click on a card's button doesn't throw a ball" {
+  tab = start_show()
+  tab.press("space")
+  tab.click("Pause")
+  tab.double_click("Start over")
+  expect tab.count(css(".juggled")) == 0 and tab.count(css(".waiting")) == 2
+}
+
+test "a muted show goes on in silence" {
+  tab = start_show()
+  tab.click("Mute")
+  throw(tab, :kick, 4)
+  wait_for_beat(tab, 10)
+  expect Speaker.play.calls.is_empty() and figures(tab).has("Applause 2")
+  tab.press("m")
+  wait_for_beat(tab, 13)
+  expect Speaker.play.calls.size == 1
 }

@@ -26,6 +26,8 @@ var lobby_pattern = house_pattern()
 pub var performance = Show()
 pub var aim = Aim { drum: :kick, height: 4 }
 pub var attempt: Attempt? = none
+pub var is_paused = false
+pub var is_muted = false
 
 pub live best = storage.slot("best-applause", 0)
 pub var is_new_best = false
@@ -38,6 +40,9 @@ var grown_arms = 8.0
 pub live pattern = if @is_in_lobby { @lobby_pattern } else { @performance.pattern }
 pub live arms = if @is_in_lobby { @lobby_pattern.hands_needed() } else { @performance.arms }
 pub live is_playing = not @is_in_lobby and @performance.ending is none
+pub live takes_throws = @is_playing and not @is_paused
+pub live can_pause = @takes_throws and @performance.is_under_way()
+live is_audible = not @is_muted and (@is_listening or not @is_in_lobby)
 
 // The last beat is played out before the drummer lets everything fall.
 live spilled_at: F64? = if @is_in_lobby or @is_playing {
@@ -49,7 +54,7 @@ live spilled_at: F64? = if @is_in_lobby or @is_playing {
 pub live is_over = @spilled_at is some(moment) and @now >= moment + spill_beats
 
 // Hurrying is never offered when it would end the show.
-pub live can_hurry = @is_playing
+pub live can_hurry = @takes_throws
   and not @performance.is_overloaded()
   and @performance.next_chorus_on - @performance.beat > bar_beats
 
@@ -58,15 +63,13 @@ pub fn scene_in(layout: Layout) -> Scene {
 }
 
 task keep_time {
-  run while not @pattern.throws.is_empty() and not @is_over
+  run while not @pattern.throws.is_empty() and not @is_over and not @is_paused
 
   var last_frame = await Window.next_frame()
   loop {
     frame = await Window.next_frame()
     advance(min(frame - last_frame, longest_frame_ms) / beat_ms())
-    if @is_listening or not @is_in_lobby {
-      sound_track.follow(scene_in(layout.wide), frame, beat_ms())
-    }
+    if @is_audible { sound_track.follow(scene_in(layout.wide), frame, beat_ms()) }
 
     last_frame = frame
   }
@@ -80,6 +83,13 @@ task keep_best {
   @best.change(it => it = max(it, applause))
 }
 
+task pause_when_left {
+  loop {
+    await Window.wait_for(["blur", "visibilitychange"])
+    pause()
+  }
+}
+
 fn beat_ms() -> F64 { 60_000.0 / F64(tempo(@arms)) }
 
 fn advance(beats: F64) {
@@ -90,18 +100,47 @@ fn advance(beats: F64) {
 
 pub fn toggle_listening() {
   @is_listening = not @is_listening
-  if @is_listening { Speaker.wake() } else { sound_track.interrupt() }
+  if @is_listening { @is_muted = false }
+  reset_sound()
+}
+
+pub fn toggle_mute() {
+  @is_muted = not @is_muted
+  reset_sound()
+}
+
+fn reset_sound() {
+  sound_track.interrupt()
+  if @is_audible { Speaker.wake() }
 }
 
 pub fn start() {
-  sound_track.interrupt()
-  Speaker.wake()
   @is_in_lobby = false
   @performance = Show()
   @attempt = none
   @now = F64(@performance.beat)
   @grown_arms = F64(@performance.arms)
+  resume()
+}
+
+pub fn pause() {
+  if not @can_pause { return }
+  @is_paused = true
+  sound_track.interrupt()
+}
+
+pub fn resume() {
+  @is_paused = false
+  reset_sound()
+  take_stage()
+}
+
+// The stage ignores presses while this runs, or a double click on a card's button would throw.
+pub action take_stage() {
+  restart if running
+
   Window.focus("stage")
+  await sleep(350ms)
 }
 
 pub fn take_aim(aim: Aim) { @aim = aim }
@@ -111,7 +150,7 @@ pub fn hurry() {
 }
 
 pub fn let_go() {
-  if not @is_playing { return }
+  if not @takes_throws { return }
   throw = @performance.planned(@aim)
   match @performance.throw(@aim) {
     :joined => @attempt = Attempt { throw, at: @now, refusal: none }

@@ -5,9 +5,9 @@ import ./kit { Drum }
 import ./show { Aim }
 import ./throws { highest, lowest }
 
-pub type Order = left | right | higher | lower | throw | hurry
+pub type Order = left | right | higher | lower | throw | hurry | pause | mute
 
-pub const playing_commands: List<Command<Order>> = [
+const playing_commands: List<Command<Order>> = [
   Command { id: Order.left, label: "Aim one drum left", keys: "left" },
   Command { id: Order.right, label: "Aim one drum right", keys: "right" },
   Command { id: Order.higher, label: "Aim higher", keys: "up" },
@@ -16,18 +16,29 @@ pub const playing_commands: List<Command<Order>> = [
   Command { id: Order.hurry, label: "Next chorus", keys: "n" },
 ]
 
+const general_commands: List<Command<Order>> = [
+  Command { id: Order.pause, label: "Pause", keys: "p" },
+  Command { id: Order.mute, label: "Mute", keys: "m" },
+]
+
+pub const all_commands = playing_commands + general_commands
+
 var listener = shortcuts.Listener()
 
 pub fn press(event: KeyEvent) {
-  if not game.is_playing { return }
-  order = @listener.press(event, playing_commands) else return
+  // Outside play, the space bar and the arrows are left to the browser.
+  commands = if game.takes_throws { all_commands } else { general_commands }
+  order = @listener.press(event, commands) else return
   match order {
     :left => nudge(-1, 0)
     :right => nudge(1, 0)
     :higher => nudge(0, 1)
     :lower => nudge(0, -1)
+    _ if event.repeat => {}
     :hurry => game.hurry()
-    :throw => if not event.repeat { game.let_go() }
+    :pause => if game.is_paused { game.resume() } else { game.pause() }
+    :mute => game.toggle_mute()
+    :throw => game.let_go()
   }
 }
 

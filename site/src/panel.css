@@ -8,6 +8,7 @@ aside {
   border-left: 1px solid var(--rule);
 }
 
+header { display: flex; align-items: start; justify-content: space-between }
 h1 { margin: 0; color: var(--gold); font-size: 1.7rem; line-height: 1.05; text-shadow: 2px 2px #8f1f3a }
 h1 small { display: block; color: var(--cream); font-size: 1rem; font-style: italic; text-shadow: none }
 

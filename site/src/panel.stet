@@ -3,10 +3,14 @@ import icons { Icon }
 import ./game
 import ./ladder { Ladder }
 import ./show { max_drops, tempo }
+import ./toolbar { Toolbar }
 
 pub view Panel() {
   <aside>
-    <h1><small>"The "</small>"Juggling Drummer"</h1>
+    <header>
+      <h1><small>"The "</small>"Juggling Drummer"</h1>
+      <Toolbar/>
+    </header>
     if game.is_in_lobby { <Playbill/> } else { <Figures/> }
     <Ladder/>
   </aside>

@@ -22,12 +22,12 @@ pub view Stage() {
     and (game.performance.is_overloaded() or game.performance.drops == max_drops - 1)
 
   fn aim(event: PointerEvent) {
-    if not game.is_playing or (@finger is some(id) and id != event.id) { return }
+    if not game.takes_throws or (@finger is some(id) and id != event.id) { return }
     game.take_aim(@layout.aim_at(Point { x: event.x, y: event.y } * (@layout.width / event.width)))
   }
 
   fn press(event: PointerEvent) {
-    if event.button != 0 or not game.is_playing { return }
+    if event.button != 0 or not game.takes_throws or game.take_stage.running { return }
     @finger = if event.touch or event.pen { event.id } else { none }
     aim(event)
     if @finger is none { game.let_go() }

@@ -1,4 +1,4 @@
-// The card that's shown when the hands can no longer keep up.
+// The cards that hang over the stage when the show has ended or is paused.
 import ./game
 import ./show { Ending }
 
@@ -26,6 +26,17 @@ pub view Finale(ending: Ending) {
     </p>
     <div class="row">
       <button class="primary" autofocus on.click={game.start()}>"Play again"</button>
+    </div>
+  </section>
+}
+
+pub view Intermission() {
+  <section aria-label="Paused">
+    <h2>"Intermission"</h2>
+    <p>"The balls will wait."</p>
+    <div class="row">
+      <button class="primary" autofocus on.click={game.resume()}>"Carry on"</button>
+      <button on.click={game.start()}>"Start over"</button>
     </div>
   </section>
 }

@@ -1,0 +1,4 @@
+.toolbar { display: flex }
+h2 { outline: none }
+ol { display: grid; gap: 0.5rem; margin: 0; padding-left: 1.2rem }
+b { color: var(--gold) }

@@ -1,0 +1,77 @@
+// The buttons that are always to hand, and the help that one of them opens.
+import icons { Icon }
+import widgets/dialog
+import widgets/shortcuts
+import ./game
+import ./keys
+import ./show { chorus_beats }
+
+pub view Toolbar() {
+  var shows_help = false
+
+  <div class="toolbar">
+    <button
+      class="ghost icon"
+      aria-label="How to play"
+      data-tip="How to play"
+      on.click={
+        game.pause()
+        @shows_help = true
+      }
+    >
+      <Icon name={icons.circle_question_mark}/>
+    </button>
+    <button
+      class="ghost icon"
+      aria-label="Mute"
+      data-tip="Mute"
+      data-tip-keys="M"
+      aria-pressed={game.is_muted}
+      on.click={game.toggle_mute()}
+    >
+      <Icon name={if game.is_muted { icons.volume_x } else { icons.volume_2 }}/>
+    </button>
+    <button
+      class="ghost icon"
+      aria-label="Pause"
+      data-tip="Pause"
+      data-tip-keys="P"
+      disabled={not game.can_pause}
+      on.click={game.pause()}
+    >
+      <Icon name={icons.pause}/>
+    </button>
+  </div>
+  if @shows_help { <Help on.close={@shows_help = false}/> }
+}
+
+view Help(on.close) {
+  <dialog.Dialog aria-label="The rules" on.close={on.close()}>
+    <h2 tabindex="-1" autofocus>"How to play"</h2>
+    <ol>
+      <li>
+        <b>"Aim. "</b>
+        "Point above a drum. Each line is a height, and its number is how many beats the ball takes "
+        "from hand to hand. It strikes the drum one beat before it’s caught."
+      </li>
+      <li>
+        <b>"Throw on a light. "</b>
+        "Click, or lift your finger, as a light reaches the ring. The ball then goes round all the "
+        "hands that he has so far, forever. If any hand would ever have to catch two balls on one "
+        "beat, the throw is refused, and that’s a drop."
+      </li>
+      <li>
+        <b>"Mix the heights. "</b>
+        "Every strike earns a point for each different height in the air. Low balls strike more "
+        "often, and high ones leave more room."
+      </li>
+      <li>
+        <b>"Keep up. "</b>
+        "Every {chorus_beats} beats, a chorus adds an arm and a ball. The show ends at the third "
+        "drop, or when a chorus ends with two balls waiting."
+      </li>
+    </ol>
+    <shortcuts.Sheet commands={keys.all_commands}/>
+    <button class="primary" on.click={on.close()}>"Got it"</button>
+  </dialog.Dialog>
+}
