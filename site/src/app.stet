@@ -1,4 +1,5 @@
 // A game in which a drummer plays by juggling.
+import widgets/toasts
 import widgets/tooltips
 import ./cards { Finale, Intermission }
 import ./game
@@ -23,6 +24,7 @@ view Page() {
       if game.is_over and game.performance.ending is some(ending) { <Finale ending={ending}/> }
     </div>
     <Prompter/>
+    <toasts.ToastList/>
     <tooltips.Tooltips/>
   </main>
 }

@@ -265,3 +265,27 @@ test "a muted show goes on in silence" {
   wait_for_beat(tab, 13)
   expect Speaker.play.calls.size == 1
 }
+
+test "an encore plays the finished pattern for as long as anyone likes" {
+  tab = start_show()
+  drop_three(tab)
+  tab.click("Encore")
+  wait(16s)
+  expect tab.count(css(".glove")) == 2 and Speaker.play.calls.size == 2 + 10
+  expect tab.stored(:local, "best-applause") == "2"
+}
+
+test "a copied link shows the pattern to a friend" {
+  tab = start_show()
+  drop_three(tab)
+  tab.click("Copy link")
+  expect tab.copied() is some(address) and address.ends_with("/?pattern=kick.4.2.1")
+  friend = open_tab("/?pattern=kick.4.2.1", browser: "friend")
+  expect news(friend) == "Someone built this pattern for you to hear."
+  expect friend.name_of(css("#stage")) == "A drummer with 2 arms, juggling 1 ball"
+}
+
+test "a link whose throws clash is turned away" {
+  tab = open_tab("/?pattern=kick.4.2.1_hat.4.2.9")
+  expect news(tab) == "That link’s pattern can’t be juggled, so here’s the house’s."
+}

@@ -1,5 +1,7 @@
 // The cards that hang over the stage when the show has ended or is paused.
+import icons { Icon }
 import ./game
+import ./share { ShareButton }
 import ./show { Ending }
 
 table reason(ending: Ending) -> Str {
@@ -26,6 +28,8 @@ pub view Finale(ending: Ending) {
     </p>
     <div class="row">
       <button class="primary" autofocus on.click={game.start()}>"Play again"</button>
+      <button on.click={game.play_encore()}><Icon name={icons.ear}/>"Encore"</button>
+      <ShareButton/>
     </div>
   </section>
 }

@@ -1,6 +1,7 @@
 // The state of the page, and the clock that moves it.
+import router
 import storage
-import ./house { house_pattern }
+import ./bill { Bill, opening_bill }
 import ./layout { Layout }
 import ./pattern { Refusal }
 import ./scene { Scene, whole }
@@ -21,7 +22,7 @@ const spill_beats = 4.5
 // In the lobby, the drummer juggles a finished pattern without the player.
 pub var is_in_lobby = true
 pub var is_listening = false
-var lobby_pattern = house_pattern()
+pub var lobby = opening_bill(router.query("pattern"))
 
 pub var performance = Show()
 pub var aim = Aim { drum: :kick, height: 4 }
@@ -34,11 +35,11 @@ pub var is_new_best = false
 
 // The time in beats. The performance's own beat is the nearest whole one, so that a throw can be a
 // little early or late.
-pub var now = 64.0
-var grown_arms = 8.0
+pub var now = F64(@lobby.pattern.last_start())
+var grown_arms = F64(@lobby.pattern.hands_needed())
 
-pub live pattern = if @is_in_lobby { @lobby_pattern } else { @performance.pattern }
-pub live arms = if @is_in_lobby { @lobby_pattern.hands_needed() } else { @performance.arms }
+pub live pattern = if @is_in_lobby { @lobby.pattern } else { @performance.pattern }
+pub live arms = if @is_in_lobby { @lobby.pattern.hands_needed() } else { @performance.arms }
 pub live is_playing = not @is_in_lobby and @performance.ending is none
 pub live takes_throws = @is_playing and not @is_paused
 pub live can_pause = @takes_throws and @performance.is_under_way()
@@ -98,8 +99,8 @@ fn advance(beats: F64) {
   if @is_playing and whole(@now + 0.5) > @performance.beat { _ = @performance.tick() }
 }
 
-pub fn toggle_listening() {
-  @is_listening = not @is_listening
+pub fn set_listening(is_on: Bool) {
+  @is_listening = is_on
   if @is_listening { @is_muted = false }
   reset_sound()
 }
@@ -121,6 +122,13 @@ pub fn start() {
   @now = F64(@performance.beat)
   @grown_arms = F64(@performance.arms)
   resume()
+}
+
+pub fn play_encore() {
+  @lobby = Bill { pattern: @performance.pattern, source: :encore }
+  @is_in_lobby = true
+  @attempt = none
+  set_listening(true)
 }
 
 pub fn pause() {

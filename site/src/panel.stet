@@ -2,6 +2,7 @@
 import icons { Icon }
 import ./game
 import ./ladder { Ladder }
+import ./share { ShareButton }
 import ./show { max_drops, tempo }
 import ./toolbar { Toolbar }
 
@@ -23,10 +24,11 @@ view Playbill() {
       "and wants another ball. But no hand can catch two at once."
     </p>
     <button class="primary" autofocus on.click={game.start()}>"Start the show"</button>
-    <button on.click={game.toggle_listening()}>
+    <button on.click={game.set_listening(not game.is_listening)}>
       <Icon name={icons.ear}/>
       if game.is_listening { "Stop listening" } else { "Listen to this pattern" }
     </button>
+    if game.lobby.source is :encore { <ShareButton/> }
   </div>
 }
 

@@ -92,3 +92,6 @@ pub spec fn Pattern.is_strike(self, strike: Strike, beat: Int) -> Bool {
 pub fn Pattern.variety(self) -> Int { Set.of(@throws.map(throw => throw.height)).size }
 
 pub fn Pattern.hands_needed(self) -> Int { @throws.map(throw => throw.hands).max() else 2 }
+
+// The beat by which every ball is in the air.
+pub fn Pattern.last_start(self) -> Int { @throws.map(throw => throw.start).max() else 1 }

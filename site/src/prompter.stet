@@ -7,7 +7,7 @@ pub view Prompter() {
   <div class="prompter">
     <div role="status">
       if game.is_in_lobby {
-        <p class="news">"This is the house pattern."</p>
+        <p class="news">{game.lobby.source.caption}</p>
         <p class="advice">"Every sound in it is a ball landing on a drum."</p>
       } else {
         if game.attempt is some(attempt) {
