@@ -52,3 +52,15 @@ button.primary:hover { background: #ffdb85 }
   background: radial-gradient(52% 100% at top, #6d1830, #b02a45 84%, var(--gold) 86% 95%, #0000 98%) center / 10cqh 100%;
   pointer-events: none;
 }
+
+@media (orientation: portrait) {
+  .theater {
+    grid-template:
+      "title" auto
+      "figures" auto
+      "stage" max(20rem, min(100vw * 760 / 620, 100svh - 13.5rem))
+      "prompter" auto
+      "ladder" auto / minmax(0, 1fr);
+    height: auto;
+  }
+}

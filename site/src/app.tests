@@ -1,5 +1,8 @@
 import test_tabs { BrowserTab, css, open_tab, wait }
-import ./playing { SilentSpeaker, aim, drop_three, figures, news, start_show, throw, wait_for_beat }
+import ./playing {
+  SilentSpeaker, aim, drop_three, figures, follow_the_lights, news, start_show, throw,
+  wait_for_beat,
+}
 
 with test_tabs, Speaker = SilentSpeaker {}
 
@@ -288,4 +291,22 @@ test "a copied link shows the pattern to a friend" {
 test "a link whose throws clash is turned away" {
   tab = open_tab("/?pattern=kick.4.2.1_hat.4.2.9")
   expect news(tab) == "That link’s pattern can’t be juggled, so here’s the house’s."
+}
+
+test "a player who follows the lights never drops a ball" {
+  tab = start_show()
+  follow_the_lights(tab, 8)
+  expect figures(tab).has("Drops 0 of 3")
+  expect tab.count(css(".juggled")) + tab.count(css(".waiting")) == 9
+}
+
+test "on a phone, the stage and its advice fit the screen, and a finger hits its drum" {
+  tab = start_show()
+  tab.resize(390, 760)
+  wait(1s)
+  tab.finger_down(css("#stage"), 541.0, 144.0)
+  tab.finger_up()
+  expect news(tab) == "Bell joins in, every 6 beats."
+  advice = tab.bounding_box(css(".advice"))
+  expect advice.y + advice.height <= 760.0 and not tab.overflows_horizontally(css("html"))
 }

@@ -9,3 +9,7 @@
 
 .aimed .shadow { fill: var(--tone); opacity: 0.5 }
 .drum.aimed text { font-weight: 700; opacity: 1 }
+
+@media (orientation: portrait) {
+  .drum text { font-size: 17px }
+}

@@ -23,3 +23,13 @@ dd { margin: 0; font-size: 1.25rem; font-weight: 700; font-variant-numeric: tabu
 .applause dd, .rate dd { font-size: 2.25rem }
 .rate dd { color: var(--gold) }
 .alarming dd { color: var(--alarm) }
+
+@media (orientation: portrait) {
+  aside { display: contents }
+  header { grid-area: title; align-items: center; padding: 0.3rem 0.3rem 0.3rem 0.75rem }
+  h1 { font-size: 1.25rem }
+  h1 small { display: inline }
+  .playbill, dl { grid-area: figures; padding: 0 0.75rem 0.6rem }
+  dl { display: flex; justify-content: space-between }
+  .applause dd, .rate dd, dd { font-size: 1.1rem }
+}

@@ -54,3 +54,23 @@ pub fn drop_three(tab: BrowserTab) {
 
   wait(3s)
 }
+
+// Plays as a careful person would, trying each height in turn and throwing when the ring is lit.
+pub fn follow_the_lights(tab: BrowserTab, until_chorus: Int) {
+  var drum = 0
+  while not figures(tab).has("Chorus {until_chorus}") {
+    if tab.count(css(".staff")) == 0 { panic("the show ended early") }
+    if tab.count(css(".lights:nth-child(n + 3) circle[cx='0']")) > 0 {
+      aim(tab, Drum.all[drum % Drum.all.size], 4)
+      while tab.count(css(".sight.open")) == 0 { tab.press("up") }
+      tab.press("space")
+      drum += 2
+    }
+
+    if tab.count(css(".waiting")) == 0 or tab.has_text(css(".advice"), "Nothing fits") {
+      tab.press("n")
+    }
+
+    wait(250ms)
+  }
+}

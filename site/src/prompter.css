@@ -14,3 +14,13 @@ p { margin: 0 }
 .refused { color: var(--alarm) }
 .advice { color: var(--faded) }
 button { flex: none }
+
+@media (orientation: portrait), (max-height: 30rem) {
+  .prompter { gap: 0.5rem; padding: 0.5rem 0.75rem; font-size: 0.85rem }
+  .news { font-size: 0.95rem }
+  p { line-height: 1.3 }
+}
+
+@media (orientation: portrait) {
+  .prompter { min-height: 6.5rem }
+}

@@ -1,3 +1,4 @@
+/* The element has just the picture's shape, so that the pointer's position scales exactly. */
 svg {
   width: min(100cqw, 100cqh * 1000 / 760);
   overflow: visible;
@@ -6,4 +7,5 @@ svg {
   -webkit-user-select: none;
 }
 
+.upright { width: min(100cqw, 100cqh * 620 / 760) }
 .playing { cursor: crosshair; touch-action: none }

@@ -3,27 +3,40 @@ import ./balls { Balls }
 import ./drummer { Drummer }
 import ./drums { DrumKit }
 import ./game
-import ./layout { Point, stage_height, wide }
+import ./layout { Layout, Point, narrow, stage_height, wide }
 import ./next_ball { NextBall, Shout }
 import ./scenery { Scenery }
 import ./show { max_drops }
 import ./staff { Staff }
 
-pub view Stage() {
-  var layout = wide
+var fit = layout_for_window()
 
+task follow_window {
+  loop {
+    await Window.wait_for(["resize"])
+    @fit = layout_for_window()
+  }
+}
+
+// The styles make the same choice, by the window's orientation.
+fn layout_for_window() -> Layout {
+  (width, height) = Window.size()
+  if width > height { wide } else { narrow }
+}
+
+pub view Stage() {
   // A mouse throws as its button goes down. A finger can't aim without touching, so it throws as
   // it's lifted.
   var finger: Int? = none
 
-  live scene = game.scene_in(@layout)
+  live scene = game.scene_in(@fit)
   live is_worried = game.is_playing
     and game.performance.is_under_way()
     and (game.performance.is_overloaded() or game.performance.drops == max_drops - 1)
 
   fn aim(event: PointerEvent) {
     if not game.takes_throws or (@finger is some(id) and id != event.id) { return }
-    game.take_aim(@layout.aim_at(Point { x: event.x, y: event.y } * (@layout.width / event.width)))
+    game.take_aim(@fit.aim_at(Point { x: event.x, y: event.y } * (@fit.width / event.width)))
   }
 
   fn press(event: PointerEvent) {
@@ -42,7 +55,8 @@ pub view Stage() {
   <svg
     id="stage"
     class.playing={game.is_playing}
-    viewBox="0 0 {@layout.width} {stage_height}"
+    class.upright={@fit == narrow}
+    viewBox="0 0 {@fit.width} {stage_height}"
     role="img"
     tabindex="-1"
     aria-label="A drummer with {game.arms} arms, juggling {game.pattern.throws.size.with_noun("ball", "balls")}"
@@ -51,7 +65,7 @@ pub view Stage() {
     on.pointerup={lift(event)}
     on.pointercancel={@finger = none}
   >
-    <Scenery layout={@layout}/>
+    <Scenery layout={@fit}/>
     if game.is_playing { <Staff scene={@scene}/> }
     <Drummer scene={@scene} is_worried={@is_worried}/>
     <DrumKit scene={@scene} aimed={if game.is_playing { game.aim.drum } else { none }}/>
