@@ -24,6 +24,12 @@
 
 body, .theater { background: var(--night); color: var(--cream) }
 
+dialog { width: min(38rem, 94vw); background: var(--ink) }
+dl.keys { display: block; columns: 14rem; column-gap: 2rem; margin: 1rem 0 }
+dl.keys > * { break-inside: avoid }
+
+button:not(.ghost, .primary) { background: var(--rule) }
+button:not(.ghost, .primary):enabled:hover { background: #4c3774 }
 button.primary { background: var(--gold); color: var(--ink); font-weight: 700 }
 button.primary:hover { background: #ffdb85 }
 
@@ -49,7 +55,7 @@ button.primary:hover { background: #ffdb85 }
   position: absolute;
   inset: 0 0 auto;
   height: 3.4cqh;
-  background: radial-gradient(52% 100% at top, #6d1830, #b02a45 84%, var(--gold) 86% 95%, #0000 98%) center / 10cqh 100%;
+  background: radial-gradient(52% 3.4cqh at top, #6d1830, #b02a45 84%, var(--gold) 86% 95%, #0000 98%) top / 10cqh 5cqh repeat-x;
   pointer-events: none;
 }
 

@@ -212,13 +212,13 @@ fn dots(tab: BrowserTab, selector: Str, hand: Int) -> List<Int> {
 test "the ladder shows each hand's catches, and crosses out a clash" {
   tab = start_show()
   aim(tab, :kick, 5)
-  expect dots(tab, ".proposed circle", 1) == [6, 16]
+  expect dots(tab, ".proposed circle", 1) == [6, 16, 26]
   throw(tab, :kick, 4)
   wait_for_beat(tab, 4)
   throw(tab, :snare, 3)
-  expect dots(tab, ".caught .tone-kick", 1) == [5, 13, 21]
-  expect dots(tab, ".caught .tone-kick", 2) == [9, 17]
-  expect dots(tab, ".proposed .tone-snare", 1) == [7, 13, 19]
+  expect dots(tab, ".caught .tone-kick", 1) == [5, 13, 21, 29]
+  expect dots(tab, ".caught .tone-kick", 2) == [9, 17, 25]
+  expect dots(tab, ".proposed .tone-snare", 1) == [7, 13, 19, 25, 31]
   expect tab.texts(css(".rung"))[10] == "13"
   expect tab.attribute(css(".clash"), "transform") == "translate(94 170)"
 }

@@ -12,7 +12,7 @@ section {
   text-align: center;
 }
 
-h2 { margin: 0.2rem 0; color: var(--gold); font-size: 2.6rem; text-shadow: 2px 2px #8f1f3a }
+h2 { margin: 0.2rem 0; color: var(--gold); font: 700 2.6rem var(--font-heading); text-shadow: 2px 2px #8f1f3a }
 p { margin: 0.15rem 0; color: var(--faded) }
 .tally { color: var(--cream); font-size: 1.1rem }
 .record { color: var(--gold) }

@@ -25,10 +25,12 @@ fn gaze(scene: Scene) -> Point {
   toward * (6.0 / max(toward.x.hypot(toward.y), 60.0))
 }
 
-// A hand scoops through each catch, and is exactly in its place on the beat.
+// A hand scoops through each catch, and is exactly in its place on the beat. At the end, it droops.
 fn wrist(scene: Scene, hand: Int) -> Point {
   scoop = -9.0 * ((scene.since_catch(hand) else 0.0) * tau).sin()
-  scene.hand(hand) + Point { y: 26.0 * limb_scale(scene, hand) + scoop }
+  tired = ((scene.now - (scene.spilled_at else scene.now)) / 2.0).clamp(0.0, 1.0)
+  droop = tired * 0.5 * (scene.layout.chest().y - scene.hand(hand).y)
+  scene.hand(hand) + Point { y: 26.0 * limb_scale(scene, hand) + scoop + droop }
 }
 
 fn limb_scale(scene: Scene, hand: Int) -> F64 {

@@ -46,7 +46,7 @@ pub live can_pause = @takes_throws and @performance.is_under_way()
 live is_audible = not @is_muted and (@is_listening or not @is_in_lobby)
 
 // The last beat is played out before the drummer lets everything fall.
-live spilled_at: F64? = if @is_in_lobby or @is_playing {
+pub live spilled_at: F64? = if @is_in_lobby or @is_playing {
   none
 } else {
   F64(@performance.beat) + 0.5
@@ -154,7 +154,9 @@ pub action take_stage() {
 pub fn take_aim(aim: Aim) { @aim = aim }
 
 pub fn hurry() {
-  if @can_hurry { @performance.hurry() }
+  if not @can_hurry { return }
+  @performance.hurry()
+  Window.focus("stage")
 }
 
 pub fn let_go() {

@@ -7,9 +7,11 @@ const width = 280.0
 const left = 32.0
 const top = 34.0
 const rung_gap = 17.0
-const rungs = 21
+const rungs = 28
 
-live first_beat = whole(game.now)
+// The chart stops when the show does, so that the last clash stays in view.
+live time = min(game.now, game.spilled_at?.ceil() else game.now)
+live first_beat = whole(@time)
 live beats = List.filled_by(rungs + 1, rung => @first_beat + rung)
 live column_width = (width - left) / F64(game.arms)
 live radius = min(@column_width * 0.42, 6.0)
@@ -22,12 +24,12 @@ pub view Ladder() {
   <figure>
     <figcaption>"Which hand catches on each beat"</figcaption>
     <svg
-      viewBox="0 0 {width} {top + F64(rungs) * rung_gap}"
+      viewBox="0 0 {width + 4.0} {top + F64(rungs) * rung_gap}"
       role="img"
       aria-label="A chart of the coming catches"
     >
       <rect class="now" y={top - 8.0} width={width} height="16" rx="8"/>
-      <g transform="translate(0 {top - (game.now - F64(@first_beat)) * rung_gap})">
+      <g transform="translate(0 {top - (@time - F64(@first_beat)) * rung_gap})">
         <Rungs/>
         for ball, throw in game.pattern.throws key ball { <Route throw={throw}/> }
         for ball, throw in game.pattern.throws key ball {

@@ -49,7 +49,7 @@ pub view Shout(scene: Scene) {
   beats_left = attempt.at + shout_beats - scene.now
 
   if beats_left > 0.0 {
-    <text class="shout" x={scene.layout.width / 2.0} y="310" opacity={min(beats_left, 1.0)}>
+    <text class="shout" x={scene.layout.width / 2.0} y="412" opacity={min(beats_left, 1.0)}>
       "Clash on beat {refusal.beat}!"
     </text>
   }

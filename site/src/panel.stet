@@ -20,7 +20,7 @@ pub view Panel() {
 view Playbill() {
   <div class="playbill">
     <p>
-      "Throw a ball at a drum, and he’ll keep it going forever. Every chorus he grows an arm "
+      "Throw a ball at a drum, and the drummer keeps it going. Every chorus he grows an arm "
       "and wants another ball. But no hand can catch two at once."
     </p>
     <button class="primary" autofocus on.click={game.start()}>"Start the show"</button>

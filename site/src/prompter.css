@@ -16,7 +16,7 @@ p { margin: 0 }
 button { flex: none }
 
 @media (orientation: portrait), (max-height: 30rem) {
-  .prompter { gap: 0.5rem; padding: 0.5rem 0.75rem; font-size: 0.85rem }
+  .prompter { gap: 0.5rem; min-height: 5.75rem; padding: 0.5rem 0.75rem; font-size: 0.85rem }
   .news { font-size: 0.95rem }
   p { line-height: 1.3 }
 }

@@ -57,7 +57,7 @@ view Help(on.close) {
       <li>
         <b>"Throw on a light. "</b>
         "Click, or lift your finger, as a light reaches the ring. The ball then goes round all the "
-        "hands that he has so far, forever. If any hand would ever have to catch two balls on one "
+        "hands there are so far, forever. If any hand would ever have to catch two balls on one "
         "beat, the throw is refused, and that’s a drop."
       </li>
       <li>
@@ -71,7 +71,7 @@ view Help(on.close) {
         "drop, or when a chorus ends with two balls waiting."
       </li>
     </ol>
-    <shortcuts.Sheet commands={keys.all_commands}/>
+    <shortcuts.Sheet class="keys" commands={keys.all_commands}/>
     <button class="primary" on.click={on.close()}>"Got it"</button>
   </dialog.Dialog>
 }
