@@ -96,7 +96,7 @@ fn beat_ms() -> F64 { 60_000.0 / F64(tempo(@arms)) }
 fn advance(beats: F64) {
   @now += beats
   @grown_arms = min(@grown_arms + beats, F64(@arms))
-  if @is_playing and whole(@now + 0.5) > @performance.beat { _ = @performance.tick() }
+  if @is_playing and whole(@now + 0.5) > @performance.beat { @performance.tick() }
 }
 
 pub fn set_listening(is_on: Bool) {

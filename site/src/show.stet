@@ -1,6 +1,6 @@
 // The rules of a performance, a whole beat at a time.
 import ./kit { Drum }
-import ./pattern { Pattern, Refusal, Strike, is_first_clash }
+import ./pattern { Pattern, Refusal, is_first_clash }
 import ./throws { HandCount, Height, Throw, highest, lowest }
 
 pub const chorus_beats = 32
@@ -79,21 +79,20 @@ pub fn Show.throw(edit self, aim: Aim) -> Outcome {
   :joined
 }
 
-// Moves on to the next beat, and returns the strikes that fall on it.
-pub fn Show.tick(edit self) -> List<Strike> {
+// Moves on to the next beat, and applauds the strikes that fall on it.
+pub fn Show.tick(edit self) {
   claim @pattern.throws == old @pattern.throws
-  claim every strike in result { @pattern.is_strike(strike, @beat) }
-  claim if @is_under_way() { @beat == old @beat + 1 } else { result.is_empty() }
+  claim @beat == old @beat + (if @is_under_way() { 1 } else { 0 })
   claim @chorus == old @chorus + (if @beat == old @next_chorus_on { 1 } else { 0 })
 
   // A player who keeps up is never stopped by the clock.
   claim @ending == old @ending or (@waiting == max_waiting and @beat + 1 == @next_chorus_on)
 
-  if not @is_under_way() { return [] }
+  if not @is_under_way() { return }
   if @beat + 1 == @next_chorus_on {
     if @is_overloaded() {
       @ending = :too_many_waiting
-      return []
+      return
     }
 
     @next_chorus_on += chorus_beats
@@ -103,9 +102,7 @@ pub fn Show.tick(edit self) -> List<Strike> {
   }
 
   @beat += 1
-  strikes = @pattern.strikes(@beat)
-  @applause += strikes.size * @pattern.variety()
-  strikes
+  @applause += @pattern.strikes(@beat).size * @pattern.variety()
 }
 
 // Cuts the chorus short at the end of this bar.

@@ -2,7 +2,7 @@ const kick = Aim { drum: :kick, height: 4 }
 const hat = Aim { drum: :hat, height: 2 }
 
 fn Show.play_to(edit self, beat: Int) {
-  for _ in @beat..beat { _ = @tick() }
+  for _ in @beat..beat { @tick() }
 }
 
 // The kick is caught on beats 5, 9, 13…, and the hi-hat on 6, 8, 10….
@@ -62,7 +62,8 @@ test "the third refusal ends the show" {
     expect show.throw(kick) == :refused(Refusal { beat: beat + 4, hand: 0, ball: 0 })
   }
 
-  expect show.ending == :too_many_drops and show.tick().is_empty()
+  show.tick()
+  expect show.ending == :too_many_drops and show.beat == 25
 }
 
 test "hurrying ends the chorus with the bar, however often it's asked for" {
