@@ -310,3 +310,27 @@ test "on a phone, the stage and its advice fit the screen, and a finger hits its
   advice = tab.bounding_box(css(".advice"))
   expect advice.y + advice.height <= 760.0 and not tab.overflows_horizontally(css("html"))
 }
+
+test "the guide leads to the aimed drum, which rings before the next hand catches" {
+  tab = start_show()
+  aim(tab, :conga, 6)
+  expect tab.attribute(css(".flight"), "d") is some(path) and path.ends_with(" 500.0 648.0")
+  tab.press("space")
+  expect tab.count(css(".guide")) == 0
+
+  // The strike comes after five beats of 400 ms, and the catch after six.
+  wait(1900ms)
+  expect tab.count(css(".ringing")) == 0
+  wait(300ms)
+  expect tab.texts(css(".ringing")) == ["Conga"]
+  wait(380ms)
+  expect tab.texts(css(".catching")) == ["1"]
+}
+
+test "random clicks and keys never break the page" {
+  set_time_limit(120s)
+  tab = start_show()
+  tab.set_frame_rate(4)
+  tab.press("space")
+  tab.run_random_steps(30)
+}
