@@ -1,6 +1,6 @@
 import test_tabs { BrowserTab, css, open_tab, wait }
 import ./playing {
-  SilentSpeaker, aim, drop_three, figures, follow_the_lights, news, start_show, throw,
+  SilentSpeaker, aim, drop_three, figures, follow_the_lights, news, position, start_show, throw,
   wait_for_beat,
 }
 
@@ -333,4 +333,37 @@ test "random clicks and keys never break the page" {
   tab.set_frame_rate(4)
   tab.press("space")
   tab.run_random_steps(30)
+}
+
+test "a ball is drawn on its drum when the drum rings" {
+  tab = start_show()
+  tab.set_frame_rate(60)
+  throw(tab, :conga, 2)
+  while tab.count(css(".ringing")) == 0 { wait(10ms) }
+  (x, y) = position(tab, ".juggled .ball")
+  expect (x - 500.0).hypot(y - 648.0) < 25.0
+}
+
+test "the lights and the chorus line slide toward the gate" {
+  tab = start_show()
+  throw(tab, :kick, 4)
+  tab.press("n")
+  wait_for_beat(tab, 3)
+
+  // The gate is at 112, and a beat is 44 wide. The chorus ends between beats 4 and 5.
+  expect 122.0 < position(tab, ".coming").0 <= 134.0
+  expect position(tab, ".chorus").0 == 66.0
+}
+
+test "a refusal names the ball that's in the way" {
+  tab = start_show()
+  throw(tab, :kick, 4)
+  wait_for_beat(tab, 4)
+  throw(tab, :hat, 2)
+  tab.press("n")
+  wait_for_beat(tab, 6)
+
+  // Hand 1 catches the hi-hat on 6, 10 and 14, and would catch this on 8 and 14.
+  throw(tab, :snare, 2)
+  expect news(tab) == "Refused! On beat 14, hand 1 already catches a hi-hat ball."
 }

@@ -74,3 +74,15 @@ pub fn follow_the_lights(tab: BrowserTab, until_chorus: Int) {
     wait(250ms)
   }
 }
+
+// Where an element of the picture has been moved to.
+pub fn position(tab: BrowserTab, selector: Str) -> (F64, F64) {
+  transform = tab.attribute(css(selector), "transform") else panic("it has no transform")
+  numbers = transform
+    .replace("translate(", "")
+    .replace(")", "")
+    .split(' ')
+    .list()
+    .filter_map(word => word.to_float())
+  (numbers[0], numbers[1])
+}

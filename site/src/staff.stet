@@ -27,7 +27,7 @@ pub view Staff(scene: Scene) {
     />
     <text x={gate_x} y={bottom + 20.0}>"Now"</text>
     <text x="44" y={bottom + 20.0}>"Beats"</text>
-    <g transform="translate({gate_x + (F64(@beat) - scene.now) * beat_width} 0)">
+    <g class="coming" transform="translate({gate_x + (F64(@beat) - scene.now) * beat_width} 0)">
       for height in lowest..=highest { <Lights height={height} beats={@beats}/> }
       <ChorusLine beats={@beats}/>
     </g>
