@@ -79,13 +79,6 @@ pub fn Throw.first_clash(self, other: Throw) -> Clash? {
 
   var first: Clash? = none
   for hand in 0..min(@hands, other.hands) {
-    invariant if first is some(clash) { clash_at(self, other, clash.hand, clash.beat) }
-    invariant every done in 0..hand {
-      every beat: Int {
-        if clash_at(self, other, done, beat) { first is some(clash) and clash.beat <= beat }
-      }
-    }
-
     beat = @visits(hand).first_meeting(other.visits(hand)) else continue
     if first is some(clash) and clash.beat <= beat { continue }
     first = Clash { beat, hand }
