@@ -1,5 +1,6 @@
 // The balls that are in the air, and the rule for adding one.
 import ./kit { Drum }
+import ./pulse { Beat }
 import ./throws { Throw, clash_at, never_clash }
 
 // A ball is known by its place in `throws`.
@@ -18,9 +19,7 @@ pub data Strike { ball: Int, drum: Drum, hand: Int }
 pub fn Pattern.new() -> Pattern { Pattern { throws: [] } }
 
 pub fn Pattern.has_room_for(self, throw: Throw) -> Bool {
-  claim if result {
-    every other in @throws { never_clash(throw, other) }
-  }
+  claim result == every other in @throws { never_clash(throw, other) }
 
   not @throws.any(other => throw.clashes_with(other))
 }
@@ -45,7 +44,9 @@ pub spec fn is_first_clash(others: [Throw], throw: Throw, refusal: Refusal) -> B
 
 spec fn is_clear_before(a: Throw, b: Throw, limit: Int) -> Bool {
   every hand: Int {
-    every beat: Int { beat >= limit or not clash_at(a, b, hand, beat) }
+    every beat: Beat {
+      beat.number >= limit or not clash_at(a, b, hand, beat.number)
+    }
   }
 }
 

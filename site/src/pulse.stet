@@ -1,6 +1,9 @@
 // The arithmetic of things that repeat. A pattern never ends, so whether two of its parts ever
 // coincide has to be worked out, and can't be found by looking some way ahead.
 
+// Any beat at all. `every beat: Int` would stop at 64 bits, and two pulses may first meet later.
+pub spec data Beat { number: Int }
+
 // The beats `first`, `first + period`, `first + 2 * period` and so on, forever.
 pub data Pulse { first: Int, period: Int } where period > 0
 
@@ -8,18 +11,29 @@ pub spec fn Pulse.has(self, beat: Int) -> Bool { beat >= @first and (beat - @fir
 
 // Whether the two pulses ever fall on the same beat.
 pub fn Pulse.meets(self, other: Pulse) -> Bool {
-  claim if not result {
-    every beat: Int { not (@has(beat) and other.has(beat)) }
+  claim result == any beat: Beat { @has(beat.number) and other.has(beat.number) }
+
+  gcd = @period.gcd(other.period)
+  if (other.first - @first) % gcd != 0 {
+    prove every beat: Beat { not (@has(beat.number) and other.has(beat.number)) } by {
+      never_meet(self, other, gcd, beat.number)
+    }
+
+    return false
   }
 
-  (other.first - @first) % @period.gcd(other.period) == 0
+  spec meeting = Beat { number: some_meeting(self, other, gcd) }
+  prove @has(meeting.number) and other.has(meeting.number)
+  true
 }
 
 pub fn Pulse.first_meeting(self, other: Pulse) -> Int? {
   claim terminates
   claim if result is some(beat) { @has(beat) and other.has(beat) }
-  claim every beat: Int {
-    if @has(beat) and other.has(beat) { result is some(first) and first <= beat }
+  claim every beat: Beat {
+    if @has(beat.number) and other.has(beat.number) {
+      result is some(first) and first <= beat.number
+    }
   }
 
   if not @meets(other) { return none }
@@ -33,6 +47,16 @@ pub fn Pulse.first_meeting(self, other: Pulse) -> Int? {
   }
 
   beat
+}
+
+// What divides both periods would divide the gap between the first beats, if the pulses ever met.
+proof fn never_meet(a: Pulse, b: Pulse, divisor: Int, beat: Int) {
+  require divisor > 0 and a.period % divisor == 0 and b.period % divisor == 0
+  require (b.first - a.first) % divisor != 0
+  claim not (a.has(beat) and b.has(beat))
+
+  prove if a.has(beat) { (beat - a.first) % divisor == 0 }
+  prove if b.has(beat) { (beat - b.first) % divisor == 0 }
 }
 
 // Euclid's algorithm, which gives a common divisor of a and b as a sum of their multiples.

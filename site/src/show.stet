@@ -56,8 +56,8 @@ pub fn Show.throw(edit self, aim: Aim) -> Outcome {
   spec planned = old @planned(aim)
   claim (result is :no_ball) == not old @has_ball_ready()
 
-  // A player who throws on an open beat is never refused.
-  claim if old @is_open(aim.height, old @beat) { result is :joined }
+  // A throw joins on an open beat, and on no other.
+  claim (result is :joined) == old @is_open(aim.height, old @beat)
   claim match result {
     :joined => @pattern.throws == old @pattern.throws + [planned] and @drops == old @drops
     :refused(refusal) => @pattern.throws == old @pattern.throws

@@ -1,6 +1,6 @@
 // One ball's endless round: from a hand, up, down on to a drum, and on to the next hand.
 import ./kit { Drum }
-import ./pulse { Pulse }
+import ./pulse { Beat, Pulse }
 
 pub const lowest = 2
 pub const highest = 8
@@ -35,7 +35,7 @@ pub spec fn clash_at(a: Throw, b: Throw, hand: Int, beat: Int) -> Bool {
 
 pub spec fn never_clash(a: Throw, b: Throw) -> Bool {
   every hand: Int {
-    every beat: Int { not clash_at(a, b, hand, beat) }
+    every beat: Beat { not clash_at(a, b, hand, beat.number) }
   }
 }
 
@@ -53,14 +53,14 @@ pub fn Throw.catcher(self, beat: Int) -> Int? {
 // The beats on which one of its hands catches the ball.
 fn Throw.visits(self, hand: Int) -> Pulse {
   require 0 <= hand < @hands
-  claim every beat: Int { result.has(beat) == @is_caught(hand, beat) }
+  claim every beat: Beat { result.has(beat.number) == @is_caught(hand, beat.number) }
 
   Pulse { first: @start + (hand + 1) * @height, period: @hands * @height }
 }
 
 // This is much quicker than finding the first clash.
 pub fn Throw.clashes_with(self, other: Throw) -> Bool {
-  claim result or never_clash(self, other)
+  claim result == not never_clash(self, other)
 
   for hand in 0..min(@hands, other.hands) {
     if @visits(hand).meets(other.visits(hand)) { return true }
@@ -72,8 +72,10 @@ pub fn Throw.clashes_with(self, other: Throw) -> Bool {
 pub fn Throw.first_clash(self, other: Throw) -> Clash? {
   claim if result is some(clash) { clash_at(self, other, clash.hand, clash.beat) }
   claim every hand: Int {
-    every beat: Int {
-      if clash_at(self, other, hand, beat) { result is some(clash) and clash.beat <= beat }
+    every beat: Beat {
+      if clash_at(self, other, hand, beat.number) {
+        result is some(clash) and clash.beat <= beat.number
+      }
     }
   }
 
