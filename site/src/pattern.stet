@@ -76,6 +76,9 @@ pub fn Pattern.strikes(self, beat: Int) -> List<Strike> {
   claim every strike in result { @is_strike(strike, beat) }
   claim result.size == @throws.count(throw => throw.is_on_drum(beat))
 
+  // Each of them is there just once.
+  claim result.map(strike => strike.ball) == @balls_on_drums(beat)
+
   var strikes = List<Strike>()
   for ball, throw in @throws {
     hand = throw.catcher(beat + 1) else continue
@@ -86,7 +89,14 @@ pub fn Pattern.strikes(self, beat: Int) -> List<Strike> {
 }
 
 pub spec fn Pattern.is_strike(self, strike: Strike, beat: Int) -> Bool {
-  @throws.get(strike.ball) is some(throw) and throw.drum == strike.drum and throw.is_on_drum(beat)
+  @throws.get(strike.ball) is some(throw)
+    and throw.drum == strike.drum
+    and throw.is_on_drum(beat)
+    and throw.is_caught(strike.hand, beat + 1)
+}
+
+pub spec fn Pattern.balls_on_drums(self, beat: Int) -> [Int] {
+  range_list(0, @throws.size).filter(ball => @throws[ball].is_on_drum(beat))
 }
 
 // How many different heights are in the air.

@@ -22,6 +22,10 @@ pub fn interrupt() {
 
 pub fn sound_strikes(pattern: Pattern, beat: Int, at: F64) {
   claim before Speaker.play(strike, _) { pattern.is_strike(strike, beat) }
+  claim before Speaker.play(_, time) { identical(time, at) }
+
+  // Every strike sounds, and none sounds twice.
+  claim Speaker.play.calls.map(call => call.args.strike.ball) == pattern.balls_on_drums(beat)
 
   for strike in pattern.strikes(beat) { Speaker.play(strike, at) }
 }
