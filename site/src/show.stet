@@ -1,7 +1,7 @@
 // The rules of a performance, a whole beat at a time.
 import ./kit { Drum }
 import ./pattern { Pattern, Refusal, is_first_clash }
-import ./throws { HandCount, Height, Throw, highest, lowest }
+import ./throws { HandCount, Height, Throw, highest, lowest, never_clash }
 
 pub const chorus_beats = 32
 pub const bar_beats = 4
@@ -57,7 +57,7 @@ pub fn Show.throw(edit self, aim: Aim) -> Outcome {
   claim (result is :no_ball) == not old @has_ball_ready()
 
   // A throw joins on an open beat, and on no other.
-  claim (result is :joined) == old @is_open(aim.height, old @beat)
+  claim (result is :joined) == old @fits(aim, old @beat)
   claim match result {
     :joined => @pattern.throws == old @pattern.throws + [planned] and @drops == old @drops
     :refused(refusal) => @pattern.throws == old @pattern.throws
@@ -88,6 +88,15 @@ pub fn Show.tick(edit self) {
   // A player who keeps up is never stopped by the clock.
   claim @ending == old @ending or (@waiting == max_waiting and @beat + 1 == @next_chorus_on)
 
+  // A light for a coming beat stays as it is until that beat has passed.
+  claim every aim: Aim {
+    every beat: Int {
+      if old @beat < beat < old @next_chorus_on + chorus_beats {
+        @fits(aim, beat) == old @fits(aim, beat)
+      }
+    }
+  }
+
   if not @is_under_way() { return }
   if @beat + 1 == @next_chorus_on {
     if @is_overloaded() {
@@ -110,9 +119,22 @@ pub fn Show.hurry(edit self) {
   @next_chorus_on = @beat + 1 + (@next_chorus_on - @beat - 1) % bar_beats
 }
 
-// Whether there'll be a ball to throw on a beat of this chorus or the next, and room for it at
-// this height, if nothing is thrown before then.
+// Whether a throw on a beat of this chorus or the next would join, if nothing is thrown before
+// then. The claims of `throw` and `tick` hold this definition to what really happens.
+pub spec fn Show.fits(self, aim: Aim, beat: Int) -> Bool {
+  added = if beat < @next_chorus_on { 0 } else { 1 }
+  hands = HandCount.of(@arms + added) else return false
+  throw = Throw { start: beat, height: aim.height, drum: aim.drum, hands }
+  @ending is none
+    and beat >= @ready_on
+    and 1 <= @waiting + added <= max_waiting
+    and every other in @pattern.throws { never_clash(throw, other) }
+}
+
+// Whether to light this beat, on this height's line.
 pub fn Show.is_open(self, height: Height, beat: Int) -> Bool {
+  claim every drum: Drum { result == @fits(Aim { drum, height }, beat) }
+
   if @ending is not none or beat < @ready_on { return false }
   is_this_chorus = beat < @next_chorus_on
   has_ball = if is_this_chorus { @waiting > 0 } else { @waiting < max_waiting }
@@ -124,6 +146,12 @@ pub fn Show.is_open(self, height: Height, beat: Int) -> Bool {
 
 // Whether a ball is waiting that can't be thrown at any height in what's left of this chorus.
 pub fn Show.is_stuck(self) -> Bool {
+  spec has_chance = any beat in @beat..@next_chorus_on {
+    any aim: Aim { @fits(aim, beat) }
+  }
+
+  claim result == (@waiting > 0 and not has_chance)
+
   for beat in @beat..@next_chorus_on {
     for height in lowest..=highest {
       if @is_open(height, beat) { return false }

@@ -1,0 +1,38 @@
+import ./show { Aim }
+
+// Tries a throw at every height on every beat that's left of the chorus, without asking the lights.
+fn could_still_join(take show: Show) -> Bool {
+  for _ in show.beat..show.next_chorus_on {
+    for height in 2..=8 {
+      var trial = copy show
+      if trial.throw(Aim { drum: :bell, height }) is :joined { return true }
+    }
+
+    show.tick()
+  }
+
+  false
+}
+
+type Pause = Int where 2 <= it <= 40
+
+test "the advice says that nothing fits just when no throw would join" (moves: List<(Aim, Pause)>) {
+  var show = Show()
+  for (aim, pause) in moves {
+    if show.is_open(aim.height, show.beat) { _ = show.throw(aim) }
+    for _ in 0..pause { show.tick() }
+    is_hopeless = show.ending is none and show.waiting > 0 and not could_still_join(show)
+    expect advice(show).lower_ascii().contains("nothing fits") == is_hopeless
+  }
+}
+
+test "a ball is worth holding up to the last beat on which it fits" {
+  var show = Show()
+  _ = show.throw(Aim { drum: :hat, height: 2 })
+  for _ in 1..32 { show.tick() }
+  expect advice(show).starts_with("Throw as a light reaches the ring.")
+
+  // After this refusal, the ball isn't back in the hand until the next chorus.
+  expect show.throw(Aim { drum: :hat, height: 3 }) is :refused(_)
+  expect advice(show).starts_with("Nothing fits in this chorus.")
+}
