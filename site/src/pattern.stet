@@ -1,7 +1,7 @@
 // The balls that are in the air, and the rule for adding one.
 import ./kit { Drum }
 import ./pulse { Beat }
-import ./throws { Throw, clash_at, never_clash }
+import ./throws { Throw, clash_at, highest, lowest, never_clash }
 
 // A ball is known by its place in `throws`.
 pub type Pattern { pub readonly throws: List<Throw> }
@@ -100,7 +100,20 @@ pub spec fn Pattern.balls_on_drums(self, beat: Int) -> [Int] {
 }
 
 // How many different heights are in the air.
-pub fn Pattern.variety(self) -> Int { Set.of(@throws.map(throw => throw.height)).size }
+pub fn Pattern.variety(self) -> Int {
+  claim result == @heights_in_air()
+
+  var count = 0
+  for height in lowest..=highest {
+    if @throws.any(throw => throw.height == height) { count += 1 }
+  }
+
+  count
+}
+
+pub spec fn Pattern.heights_in_air(self) -> Int {
+  range_list(lowest, highest + 1).count(height => @throws.any(throw => throw.height == height))
+}
 
 pub fn Pattern.hands_needed(self) -> Int { @throws.map(throw => throw.hands).max() else 2 }
 

@@ -36,6 +36,8 @@ pub type Show {
   claim 0 <= @waiting <= max_waiting and 0 <= @drops <= max_drops
   claim (@drops == max_drops) == (@ending is some(:too_many_drops))
   claim @beat < @next_chorus_on <= @beat + chorus_beats
+  // A chorus begins with a bar, even after one that was hurried.
+  claim @beat >= 1 and @next_chorus_on % bar_beats == 1
 
 pub fn Show.new() -> Show { Show { pattern: Pattern() } }
 
@@ -66,6 +68,11 @@ pub fn Show.throw(edit self, aim: Aim) -> Outcome {
     :no_ball => identical(self, old self)
   }
 
+  // A throw takes no time and earns nothing, and only the last drop ends the show.
+  claim @beat == old @beat and @next_chorus_on == old @next_chorus_on and @chorus == old @chorus
+  claim @applause == old @applause
+  claim @ending == old @ending or @drops == max_drops
+
   if not @has_ball_ready() { return :no_ball }
   throw = @planned(aim)
   @ready_on = @beat + reload_beats
@@ -84,9 +91,21 @@ pub fn Show.tick(edit self) {
   claim @pattern.throws == old @pattern.throws
   claim @beat == old @beat + (if @is_under_way() { 1 } else { 0 })
   claim @chorus == old @chorus + (if @beat == old @next_chorus_on { 1 } else { 0 })
+  claim @next_chorus_on == old @next_chorus_on + (@chorus - old @chorus) * chorus_beats
 
-  // A player who keeps up is never stopped by the clock.
+  // Each strike earns a point for each different height, and a show that's still earns nothing.
+  spec struck = (old @pattern).throws.count(throw => throw.is_on_drum(old @beat + 1))
+  claim @applause
+    == old @applause + (if @beat > old @beat { struck * @pattern.heights_in_air() } else { 0 })
+
+  // Time never costs a drop or any applause, and never holds up the next ball.
+  claim @drops == old @drops and @applause >= old @applause and @ready_on == old @ready_on
+
+  // A player who keeps up is never stopped by the clock, and one who doesn't always is.
   claim @ending == old @ending or (@waiting == max_waiting and @beat + 1 == @next_chorus_on)
+  claim if old (@is_under_way() and @waiting == max_waiting and @beat + 1 == @next_chorus_on) {
+    @ending is some(:too_many_waiting)
+  }
 
   // A light for a coming beat stays as it is until that beat has passed.
   claim every aim: Aim {
@@ -116,6 +135,12 @@ pub fn Show.tick(edit self) {
 
 // Cuts the chorus short at the end of this bar.
 pub fn Show.hurry(edit self) {
+  claim @beat < @next_chorus_on <= @beat + bar_beats and @next_chorus_on % bar_beats == 1
+
+  // It never buys time, and costs nothing else.
+  claim @next_chorus_on <= old @next_chorus_on
+  claim identical(self, Show { ..old self, next_chorus_on: @next_chorus_on })
+
   @next_chorus_on = @beat + 1 + (@next_chorus_on - @beat - 1) % bar_beats
 }
 
