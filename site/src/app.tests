@@ -1,4 +1,6 @@
 import test_tabs { BrowserTab, css, open_tab, wait }
+import ./link
+import ./long_show { long_show }
 import ./playing {
   SilentSpeaker, aim, drop_three, figures, follow_the_lights, news, position, start_show, throw,
   wait_for_beat,
@@ -286,6 +288,35 @@ test "a copied link shows the pattern to a friend" {
   friend = open_tab("/?pattern=kick.4.2.1", browser: "friend")
   expect news(friend) == "Someone built this pattern for you to hear."
   expect friend.name_of(css("#stage")) == "A drummer with 2 arms, juggling 1 ball"
+}
+
+test "a copied link has each chorus's balls, with the hands that there were then" {
+  tab = start_show()
+  throw(tab, :kick, 4)
+  wait_for_beat(tab, 3)
+  throw(tab, :bell, 8)
+  tab.press("n")
+  wait_for_beat(tab, 6)
+  throw(tab, :pan, 2)
+  tab.press("n")
+  wait_for_beat(tab, 9)
+  tab.press("n")
+  wait(16s)
+  tab.click("Copy link")
+  expect tab.copied()?.cut('?').1 == "pattern=kick.4.2.1_bell.8.2.3_pan.2.3.6"
+}
+
+test "a long show's link plays every one of its balls" {
+  pattern = long_show().pattern
+  friend = open_tab("/?pattern={link.encode(pattern) else panic("it has a link")}")
+  friend.set_frame_rate(10)
+  expect friend.name_of(css("#stage")) == "A drummer with 68 arms, juggling 68 balls"
+  friend.click("Listen to this pattern")
+  wait(2s)
+
+  // The page opens on beat 1840, with the last throw. Each ball is struck once in eight beats.
+  strikes = List.filled_by(8, ahead => 1840 + ahead).flat_map(beat => pattern.strikes(beat))
+  expect Speaker.play.calls.map(call => call.args.strike)[..68] == strikes
 }
 
 test "a link whose throws clash is turned away" {

@@ -9,7 +9,11 @@ import ./link
 action copy_link() {
   skip if running
 
-  text = link.encode(game.pattern)
+  text = link.encode(game.pattern) else {
+    toasts.show("This pattern is too large for a link.")
+    return
+  }
+
   if await Clipboard.write("{window.location.origin}{window.location.pathname}?pattern={text}") {
     toasts.show("Copied a link to your pattern.", kind: :success)
   } else {

@@ -38,6 +38,9 @@ pub type Show {
   claim @beat < @next_chorus_on <= @beat + chorus_beats
   // A chorus begins with a bar, even after one that was hurried.
   claim @beat >= 1 and @next_chorus_on % bar_beats == 1
+  // No ball starts later than the choruses so far could have lasted, which a link relies on.
+  claim every throw in @pattern.throws { 1 <= throw.start <= @beat }
+  claim @next_chorus_on <= 1 + @chorus * chorus_beats
 
 pub fn Show.new() -> Show { Show { pattern: Pattern() } }
 
