@@ -2,7 +2,8 @@ import test_tabs { wait }
 import ./app
 import ./playing { figures, start_show }
 
-// The other page tests put a silent speaker in the browser's place.
+// The other page tests put a silent speaker in the browser's place. test/listen.mjs checks what
+// this one sounds like.
 test "the browser's own speaker plays, pauses and carries on without a fault" with test_tabs {
   set_time_limit(120s)
   tab = start_show()

@@ -1,0 +1,85 @@
+#!/usr/bin/env node
+// Listens to the built page. `stet test --scripts` runs this.
+import assert from "node:assert/strict";
+import { after, test } from "node:test";
+import { openStudio } from "./studio/chromium.mjs";
+import { between, onsets, peak, pitch } from "./studio/ear.mjs";
+
+const studio = await openStudio(process.env.SITE);
+after(() => studio.close());
+
+const listen = [{ at: 0, click: "Listen to this pattern" }];
+
+// This throws a kick at height 4, which is struck after 1200 ms, and then every 1600.
+const throwKick = [{ at: 0, click: "Start the show" }, { at: 0, press: " " }];
+
+// The limiter looks this many milliseconds ahead, which holds every sound back by as much.
+const limiterDelay = 6;
+
+function assertStruck(sound, times) {
+  const heard = onsets(sound).map((time) => time - limiterDelay);
+  const isOnTime = (time, i) => Math.abs(time - times[i]) <= 2;
+  const isRight = heard.length === times.length && heard.every(isOnTime);
+  assert(isRight, `heard [${heard}], not [${times}]`);
+}
+
+// From left to right, each drum's strongest frequency for a ball that's bound for hand 1 or hand 2.
+const kit = {
+  kick: [55, 55],
+  bass: [110, 82.4],
+  snare: [185, 185],
+  conga: [220, 293.7],
+  hat: [8370, 7457],
+  pan: [440, 659.3],
+  bell: [1318.5, 880],
+};
+
+for (const [place, [drum, notes]] of Object.entries(kit).entries()) {
+  test(`the ${drum} sounds its own notes from its own side, just when it's struck`, async () => {
+    const plan = { length: 3200, steps: listen, frameGap: 100 };
+    const { left, right, both } = await studio.record(`/?pattern=${drum}.4.2.1`, plan);
+    const times = [1200, 2800];
+    assertStruck(both, times);
+    assert.equal(peak(between(both, 0, times[0])), 0);
+    assert(peak(both) > 0.08, `it peaks at only ${peak(both)}`);
+    assert.equal(peak(left) > 1.1 * peak(right), place < 3);
+    assert.equal(peak(right) > 1.1 * peak(left), place > 3);
+
+    // A skin takes a moment to settle on its note.
+    for (const [hand, time] of times.entries()) {
+      const hertz = pitch(between(both, time + 100, time + 300));
+      assert(Math.abs(hertz / notes[hand] - 1) < 0.02, `heard ${hertz} Hz, not ${notes[hand]}`);
+    }
+  });
+}
+
+test("a mute takes back the strike that's about to sound, and can be lifted", async () => {
+  const steps = [...throwKick, { at: 1150, press: "m" }, { at: 2000, press: "m" }];
+  const { both } = await studio.record("/", { length: 3200, steps });
+  assertStruck(both, [2800]);
+  assert.equal(peak(between(both, 0, 2800)), 0);
+});
+
+test("drums that are struck together are all heard, or all taken back", async () => {
+  const steps = [...listen, { at: 4350, press: "m" }];
+  const address = "/?pattern=bass.4.2.1_bell.4.2.5";
+  const { left, right, both } = await studio.record(address, { length: 4800, steps });
+  assertStruck(both, [1200, 2800]);
+
+  // Each drum is louder on its own side, so taking away half of the other side leaves just it.
+  const alone = (near, far) => pitch(between(near.map((it, i) => it - far[i] / 2), 2900, 3100));
+  assert(Math.abs(alone(left, right) - 110) < 2 && Math.abs(alone(right, left) - 880) < 10);
+});
+
+test("the rhythm is even, though the audio clock moves in jumps", async () => {
+  const plan = { length: 4000, steps: listen, clockJump: 22 };
+  const { both } = await studio.record("/?pattern=hat.2.2.1", plan);
+  const first = onsets(both)[0] - limiterDelay;
+  assert(400 - 22 <= first && first <= 400, `the first strike came at ${first}`);
+  assertStruck(both, [0, 800, 1600, 2400, 3200].map((time) => first + time));
+});
+
+test("the house pattern is loud enough, and never clips", async () => {
+  const { left, right } = await studio.record("/", { length: 8000, steps: listen, frameGap: 100 });
+  for (const level of [peak(left), peak(right)]) assert(0.4 < level && level < 1, `${level}`);
+});
