@@ -83,3 +83,22 @@ test("the house pattern is loud enough, and never clips", async () => {
   const { left, right } = await studio.record("/", { length: 8000, steps: listen, frameGap: 100 });
   for (const level of [peak(left), peak(right)]) assert(0.4 < level && level < 1, `${level}`);
 });
+
+// These two hi-hats take turns, so that every beat is struck, at the top tempo.
+const quickest = "/?pattern=hat.2.17.1_hat.2.17.2";
+const quickestBeat = 60_000 / 270;
+
+test("the top tempo keeps time, down to ten frames a second", async () => {
+  for (const frameGap of [16, 100]) {
+    const { both } = await studio.record(quickest, { length: 1900, steps: listen, frameGap });
+    assertStruck(both, [1, 2, 3, 4, 5, 6, 7, 8].map((beats) => beats * quickestBeat));
+  }
+});
+
+test("slower frames slow the music down, and skip no strike", async () => {
+  for (const frameGap of [150, 190, 400]) {
+    // Each frame moves the balls by 100 ms, so 18 of them make eight beats.
+    const plan = { length: 19 * frameGap, steps: listen, frameGap };
+    assert.equal(onsets((await studio.record(quickest, plan)).both).length, 8);
+  }
+});

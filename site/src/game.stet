@@ -5,16 +5,14 @@ import ./bill { Bill, opening_bill }
 import ./layout { Layout }
 import ./pattern { Refusal }
 import ./scene { Scene, whole }
-import ./show { Aim, Show, bar_beats, tempo }
+import ./show { Aim, Show, bar_beats }
 import ./sound_track
 import ./speaker { Speaker }
 import ./throws { Throw }
+import ./timing { beat_ms, beats_in_frame }
 
 // A ball that the player let go at the time `at`, and what became of it.
 pub data Attempt { throw: Throw, at: F64, refusal: Refusal? }
-
-// This is under half of the quickest beat, so a slow frame never skips a strike.
-const longest_frame_ms = 100.0
 
 // How long the balls take to fall off the stage at the end.
 const spill_beats = 4.5
@@ -69,8 +67,10 @@ task keep_time {
   var last_frame = await Window.next_frame()
   loop {
     frame = await Window.next_frame()
-    advance(min(frame - last_frame, longest_frame_ms) / beat_ms())
-    if @is_audible { sound_track.follow(scene_in(layout.wide), frame, beat_ms()) }
+    advance(beats_in_frame(frame - last_frame, @arms))
+    if @is_audible {
+      sound_track.follow(scene_in(layout.wide), frame, beat_ms(@arms))
+    }
 
     last_frame = frame
   }
@@ -90,8 +90,6 @@ task pause_when_left {
     pause()
   }
 }
-
-fn beat_ms() -> F64 { 60_000.0 / F64(tempo(@arms)) }
 
 fn advance(beats: F64) {
   @now += beats

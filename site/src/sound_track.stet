@@ -1,15 +1,22 @@
 // Sends each strike to the speaker a little before the ball lands, so that it sounds on the beat.
 import ./pattern { Pattern }
-import ./scene { Scene, whole }
+import ./scene { Scene }
 import ./speaker { Speaker }
+import ./timing { due_beat }
 
 var cued_beat: Int? = none
 
 // Call this on each frame while there should be sound.
 pub fn follow(scene: Scene, frame_time: F64, beat_ms: F64) {
-  beat = whole(scene.now + 0.5)
+  claim before Speaker.play(strike, _) {
+    due_beat(scene.now) is some(due)
+      and scene.is_played(due)
+      and scene.pattern.is_strike(strike, due)
+  }
+
+  beat = due_beat(scene.now) else return
   beats_left = F64(beat) - scene.now
-  if @cued_beat == beat or beats_left < 0.0 or not scene.is_played(beat) { return }
+  if @cued_beat == beat or not scene.is_played(beat) { return }
   @cued_beat = beat
   sound_strikes(scene.pattern, beat, frame_time + beats_left * beat_ms)
 }
