@@ -84,14 +84,15 @@ test("the house pattern is loud enough, and never clips", async () => {
   for (const level of [peak(left), peak(right)]) assert(0.4 < level && level < 1, `${level}`);
 });
 
-// These two hi-hats take turns, so that every beat is struck, at the top tempo.
+// These two hi-hats take turns, so that every beat is struck, at the top tempo. The page opens with
+// one of them on the drum.
 const quickest = "/?pattern=hat.2.17.1_hat.2.17.2";
 const quickestBeat = 60_000 / 270;
 
 test("the top tempo keeps time, down to ten frames a second", async () => {
   for (const frameGap of [16, 100]) {
     const { both } = await studio.record(quickest, { length: 1900, steps: listen, frameGap });
-    assertStruck(both, [1, 2, 3, 4, 5, 6, 7, 8].map((beats) => beats * quickestBeat));
+    assertStruck(both, [0, 1, 2, 3, 4, 5, 6, 7, 8].map((beats) => beats * quickestBeat));
   }
 });
 
@@ -99,6 +100,18 @@ test("slower frames slow the music down, and skip no strike", async () => {
   for (const frameGap of [150, 190, 400]) {
     // Each frame moves the balls by 100 ms, so 18 of them make eight beats.
     const plan = { length: 19 * frameGap, steps: listen, frameGap };
-    assert.equal(onsets((await studio.record(quickest, plan)).both).length, 8);
+    assert.equal(onsets((await studio.record(quickest, plan)).both).length, 1 + 8);
   }
 });
+
+// The strike is due at 1200, and the frames on each side of it are at 1170 and 1260. If it's taken
+// back, it comes as long after 1800 as it was from the last frame before the pause.
+const pauses = [[1000, 2010], [1100, 1920], [1190, 1830], [1230, 1200], [1270, 1200]];
+
+for (const [pausedAt, heardAt] of pauses) {
+  test(`a strike sounds once, with a pause ${pausedAt - 1200} ms from it`, async () => {
+    const steps = [...throwKick, { at: pausedAt, press: "p" }, { at: 1800, press: "p" }];
+    const { both } = await studio.record("/", { length: 2400, steps, frameGap: 90 });
+    assertStruck(both, [heardAt]);
+  });
+}

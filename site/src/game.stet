@@ -64,15 +64,16 @@ pub fn scene_in(layout: Layout) -> Scene {
 task keep_time {
   run while not @pattern.throws.is_empty() and not @is_over and not @is_paused
 
-  var last_frame = await Window.next_frame()
+  // The sound comes first, since after a pause the very next move may pass a strike.
+  var frame = await Window.next_frame()
   loop {
-    frame = await Window.next_frame()
-    advance(beats_in_frame(frame - last_frame, @arms))
     if @is_audible {
       sound_track.follow(scene_in(layout.wide), frame, beat_ms(@arms))
     }
 
-    last_frame = frame
+    next_frame = await Window.next_frame()
+    advance(beats_in_frame(next_frame - frame, @arms))
+    frame = next_frame
   }
 }
 

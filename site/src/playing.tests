@@ -9,7 +9,7 @@ pub data SilentSpeaker {}
 pub SilentSpeaker is Speaker {
   fn wake(self) {}
   fn play(self, _strike: Strike, _at: F64) {}
-  fn cancel(self) {}
+  fn cancel(self) -> Bool { true }
 }
 
 pub fn start_show() -> BrowserTab {

@@ -23,8 +23,8 @@ pub fn follow(scene: Scene, frame_time: F64, beat_ms: F64) {
 
 // Call this when the balls stop or are replaced, since a strike that's been cued may not happen.
 pub fn interrupt() {
-  Speaker.cancel()
-  @cued_beat = none
+  // A strike that has already sounded mustn't be cued again.
+  if Speaker.cancel() { @cued_beat = none }
 }
 
 pub fn sound_strikes(pattern: Pattern, beat: Int, at: F64) {

@@ -11,8 +11,8 @@ pub port Speaker {
   // `at` is in milliseconds, on the clock that times the frames.
   play(strike: Strike, at: F64)
 
-  // Forgets the strikes that haven't sounded yet.
-  cancel()
+  // Forgets the strikes that haven't sounded yet, and says whether there were any.
+  cancel() -> Bool
 }
 
 // The audio clock moves in small jumps, which would make the rhythm limp. So the gap between the
@@ -60,12 +60,12 @@ fn Rig.play(edit self, strike: Strike, at: F64) {
   @cues.push(Cue { source, time })
 }
 
-fn Rig.cancel(edit self) {
-  for cue in @cues {
-    if cue.time > @context.current_time { cue.source.stop() }
-  }
-
+fn Rig.cancel(edit self) -> Bool {
+  now = @context.current_time
+  unheard = @cues.filter(cue => cue.time > now)
+  for cue in unheard { cue.source.stop() }
   @cues.clear()
+  not unheard.is_empty()
 }
 
 var rig: Rig? = none
@@ -82,8 +82,8 @@ pub WebSpeaker is Speaker {
     if edit speaker.rig is some(rig) and rig.context.state is :running { rig.play(strike, at) }
   }
 
-  fn cancel(self) {
-    if edit speaker.rig is some(rig) { rig.cancel() }
+  fn cancel(self) -> Bool {
+    if edit speaker.rig is some(rig) { rig.cancel() } else { false }
   }
 }
 
