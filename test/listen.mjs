@@ -115,3 +115,14 @@ for (const [pausedAt, heardAt] of pauses) {
     assertStruck(both, [heardAt]);
   });
 }
+
+test("a show falls silent when its window loses the focus", async () => {
+  const steps = [...throwKick, { at: 2750, windowEvent: "blur" }];
+  assertStruck((await studio.record("/", { length: 3200, steps })).both, [1200]);
+});
+
+test("the strikes are back on the beat after the audio has stalled", async () => {
+  const steps = [...throwKick, { at: 2000, stall: 500 }];
+  const { both } = await studio.record("/", { length: 3200, steps, frameGap: 100 });
+  assertStruck(both, [1200, 2800]);
+});

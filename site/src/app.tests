@@ -173,6 +173,26 @@ test "the third drop ends the show, and the falling balls make no sound" {
   expect Speaker.play.calls.size == 2 and tab.stored(:local, "best-applause") == "2"
 }
 
+test "a ball that was a beat from its drum as the show ended never sounds or rings it" {
+  tab = start_show()
+  throw(tab, :kick, 4)
+  for beat in [3, 5, 7] {
+    wait_for_beat(tab, beat)
+    throw(tab, :snare, 3)
+  }
+
+  // The kick was struck on beat 4, and would have been again on 8.
+  always(() => tab.count(css(".ringing")) == 0, () => wait(3s))
+  expect tab.is_visible("1 applause") and Speaker.play.calls.size == 1
+}
+
+test "a show that only equals the best isn't a record" {
+  tab = start_show()
+  tab.store(:local, "best-applause", "2")
+  drop_three(tab)
+  expect tab.is_visible("2 applause") and tab.is_visible("Your best is 2.")
+}
+
 test "another show starts afresh, and a worse one leaves the best alone" {
   tab = start_show()
   drop_three(tab)
@@ -269,6 +289,14 @@ test "a muted show goes on in silence" {
   tab.press("m")
   wait_for_beat(tab, 13)
   expect Speaker.play.calls.size == 1
+}
+
+test "asking to listen lifts a mute" {
+  tab = open_tab("/")
+  tab.click("Mute")
+  tab.click("Listen to this pattern")
+  wait(1s)
+  expect not Speaker.play.calls.is_empty()
 }
 
 test "an encore plays the finished pattern for as long as anyone likes" {

@@ -115,7 +115,15 @@ pub spec fn Pattern.heights_in_air(self) -> Int {
   range_list(lowest, highest + 1).count(height => @throws.any(throw => throw.height == height))
 }
 
-pub fn Pattern.hands_needed(self) -> Int { @throws.map(throw => throw.hands).max() else 2 }
+pub fn Pattern.hands_needed(self) -> Int {
+  claim every throw in @throws { throw.hands <= result }
+
+  @throws.map(throw => throw.hands).max() else 2
+}
 
 // The beat by which every ball is in the air.
-pub fn Pattern.last_start(self) -> Int { @throws.map(throw => throw.start).max() else 1 }
+pub fn Pattern.last_start(self) -> Int {
+  claim every throw in @throws { throw.start <= result }
+
+  @throws.map(throw => throw.start).max() else 1
+}

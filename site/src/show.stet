@@ -45,7 +45,12 @@ pub type Show {
 pub fn Show.new() -> Show { Show { pattern: Pattern() } }
 
 // The count begins with the first throw, so there's time to aim it.
-pub fn Show.is_under_way(self) -> Bool { @ending is none and not @pattern.throws.is_empty() }
+pub fn Show.is_under_way(self) -> Bool {
+  // There are as many balls as arms, so this says that one has been thrown.
+  claim result == (@ending is none and @waiting < @arms)
+
+  @ending is none and not @pattern.throws.is_empty()
+}
 
 pub fn Show.has_ball_ready(self) -> Bool { @ending is none and @waiting > 0 and @beat >= @ready_on }
 

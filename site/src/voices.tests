@@ -22,3 +22,7 @@ test "the bass log is tuned to 110 hertz" {
 test "every note is in the minor pentatonic scale" (drum: Drum, hand: u8) {
   expect [0, 3, 5, 7, 10].has(semitones(drum, hand).floor_mod(12))
 }
+
+test "the steel pan's tune has a note for each of eight hands, and then repeats" {
+  expect List.filled_by(10, hand => semitones(:pan, hand)) == [0, 7, 3, 10, 5, 12, 7, -2, 0, 7]
+}

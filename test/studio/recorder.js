@@ -3,10 +3,10 @@
 // recording is the same however slow the machine is.
 {
   // A page's clock and its audio clock never start together.
-  const openedAt = 5000;
+  let clockGap = 5000;
 
   let elapsed = 0;
-  performance.now = () => openedAt + elapsed;
+  performance.now = () => clockGap + elapsed;
 
   const frameRequests = new Map();
   let lastRequest = 0;
@@ -22,8 +22,12 @@
     for (const callback of callbacks) callback(performance.now());
   };
 
-  const takeStep = ({ click, press }) => {
-    if (click) {
+  const takeStep = ({ click, press, windowEvent, stall }) => {
+    if (stall) {
+      clockGap += stall;
+    } else if (windowEvent) {
+      window.dispatchEvent(new Event(windowEvent));
+    } else if (click) {
       [...document.querySelectorAll("button")].find((it) => it.textContent === click).click();
     } else {
       const event = new KeyboardEvent("keydown", { key: press, bubbles: true, cancelable: true });
@@ -41,8 +45,9 @@
     }
   };
 
-  // A step is { at, click: "A button's label" } or { at, press: "a key" }. Times are even numbers
-  // of milliseconds. The page sees the audio clock move `clockJump` at a time.
+  // Times are even numbers of milliseconds on the audio clock, which the page sees move `clockJump`
+  // at a time. A step has a time `at`, and then a button to `click`, a key to `press`, a
+  // `windowEvent` to fire, or a `stall`, which is time that passes on the page's clock alone.
   window.record = async ({ length, steps, sampleRate, frameGap = 50, clockJump = 2 }) => {
     const context = new OfflineAudioContext(2, (length * sampleRate) / 1000, sampleRate);
     const carryOn = context.resume.bind(context);
