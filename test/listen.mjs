@@ -5,6 +5,12 @@ import { after, test } from "node:test";
 import { openStudio } from "./studio/chromium.mjs";
 import { between, onsets, peak, pitch } from "./studio/ear.mjs";
 
+// A page that hangs would keep this waiting forever. Chromium ends when this does.
+setTimeout(() => {
+  console.error("The recordings took over five minutes.");
+  process.exit(1);
+}, 300_000).unref();
+
 const studio = await openStudio(process.env.SITE);
 after(() => studio.close());
 
