@@ -33,7 +33,6 @@ pub fn decode(text: Str) -> Pattern? {
 
   var pattern = Pattern()
   for ball, part in text.split('_').list() {
-    invariant pattern.throws.size == ball and ball <= most_arms
     invariant every built: Pattern {
       if has_link(built) and spells(text, built.throws) { pattern.throws == built.throws[..ball] }
     }

@@ -55,6 +55,7 @@ proof fn never_meet(a: Pulse, b: Pulse, divisor: Int, beat: Int) {
   require (b.first - a.first) % divisor != 0
   claim not (a.has(beat) and b.has(beat))
 
+  // The gap would be the difference of these two multiples.
   prove if a.has(beat) { (beat - a.first) % divisor == 0 }
   prove if b.has(beat) { (beat - b.first) % divisor == 0 }
 }
