@@ -14,6 +14,7 @@ with Speaker = WebSpeaker {}
 
 // Drums sound only when struck, since nothing else on the page can reach the speaker.
 claim never uses Speaker.play except [sound_track.sound_strikes]
+claim never uses sound_track.sound_strikes except [sound_track.follow]
 
 view Page() {
   <main class="theater dark" on.keydown={keys.press(event)}>
