@@ -6,8 +6,9 @@ of the sound is synthesized in the page.
 
 It's written in Stet, whose pages are experimental. It has been tried only in Chromium.
 
-    stet run --watch    # serves it at http://127.0.0.1:8080 (needs Node 22.15 or later)
-    stet test           # some tests need Chromium
+    stet run --watch     # serves it at http://127.0.0.1:8080 (needs Node 22.15 or later)
+    stet test            # some tests need Chromium
+    stet test --scripts  # also records the page's sound, and checks it
     stet prove
 
 ## How to play
@@ -22,7 +23,8 @@ It's written in Stet, whose pages are experimental. It has been tried only in Ch
   nothing fits. Hold the ball then, since another arm changes what does.
 
 The arrow keys aim, Space throws, N ends the chorus early, P pauses and M mutes. After a show you
-can hear its pattern again, or copy a link that plays it. Your best score stays in your browser.
+can hear its pattern again, or copy a link that plays it. A link holds up to 128 arms, and the page
+says so if a pattern is too large. Your best score stays in your browser.
 
 The brief leaves open which hand catches a ball. Here a ball leaves the newest hand, and then visits
 in order all the hands that the drummer had when it was first thrown. So every ball shares hands
@@ -32,36 +34,59 @@ hand, so a ball's round is also a tune.
 ## The rules that it keeps
 
 These are proved, for every beat of a pattern that never ends. A proof says nothing of a call that
-panics, as one would if a number overflowed.
+panics, as one would if a number overflowed, which is checked at run time. Each ends with where its
+proof stops, if something that it needs is only tested.
 
-- A hand catches at most one ball on any beat. That includes a pattern that's read from a link.
-- A throw joins the pattern if, and only if, none of its catches would ever clash. A refused throw
-  leaves the pattern as it was, and costs one drop.
-- A refusal names a real clash, with its hand and the other ball, and there's none on an earlier
-  beat.
-- A throw that's made while the rules call its beat open is never refused.
-- The drummer always has one more arm, and one more ball, than the chorus's number. No ball is bound
-  for a hand that he hasn't got.
-- Time ends a show only as a chorus ends with two balls waiting.
-- Just one function tells the speaker to play, and it plays only drums that a ball strikes on the
-  beat that it's given.
+- **Catches.** A hand catches at most one ball on any beat. That includes a pattern that's read from
+  a link. The definitions of a catch and of a strike are tested against examples, and the first also
+  by following balls from hand to hand.
+- **Throws.** A throw joins the pattern if, and only if, none of its catches would ever clash. A
+  refused throw leaves the pattern as it was, and costs one drop. Its refusal names a real clash,
+  with its hand and the other ball, and there's none on an earlier beat. The wait for the next ball
+  is only tested.
+- **Lights.** A throw joins on a beat that the rules call open, and on no other. A coming beat, of
+  this chorus or the next, stays open or dark until it has passed, unless the player throws or
+  hurries. Drawing the lights on those beats is only tested.
+- **"Nothing fits."** The rules call a show stuck just when a ball is waiting, and no throw would
+  join, at any height, on any beat that's left of the chorus. Choosing the words is only tested.
+- **Choruses.** The drummer always has one more arm, and one more ball, than the chorus's number. No
+  ball is bound for a hand that he hasn't got.
+- **Time** never costs a drop. It ends a show when, and only when, a chorus ends with two balls
+  waiting. That the count keeps up with the clock is only tested.
+- **Applause.** Each beat adds a point for each strike and each different height in the air.
+  Throwing and hurrying add none.
+- **Hurrying** ends the chorus with the bar, never lengthens it, and changes nothing else. That it
+  isn't offered when it would end the show is only tested.
+- **Strikes.** The speaker is told to play only the drums that balls strike on the beat that's due,
+  each with the hand that its ball is bound for. When a beat is sent, each of its strikes is sent
+  just once, and for the same time. It's only tested that the page passes the right pattern and
+  time, sends each beat once, and sends none during a pause or a mute, or after the show's end. No
+  claim stops new code from using the browser's audio without the speaker.
+- **Slow frames.** At any tempo, a frame moves the balls by less than half a beat, and a beat that
+  it reaches was due on the frame before. That covers the first four billion beats. That each frame
+  sends the beat that's due is only tested.
+- **Links.** A link's text reads back as the pattern that it was made from, and every show with a
+  ball in the air and up to 128 arms has one. The longest show that a search has found has 68 balls.
+  Copying the text, and reading it from the address, are only tested.
 
 These are only tested.
 
-- That function is given the right pattern, beat and time, and a pause, a mute or the end of the
-  show keeps it from being called.
-- The lights are drawn on the open beats, including those still to come, and on no others.
-- The words, the applause, the chart of catches and the balls' arcs match the pattern.
-- The mouse, touch, keys, links and best score work.
-- Each drum's samples start at once, stay in range and die away. The code that hands them to the
-  browser is tested only for not failing, and no test listens to the result.
+- **What's heard.** test/listen.mjs records the built page's audio in Chromium, on a virtual clock.
+  It checks each drum's pitch, side, loudness and timing, the silence before a strike, pausing,
+  muting, slow frames and an unsteady audio clock. No test uses a real sound card, or judges the
+  mix.
+- Each drum's samples start at once, stay in range and die away. The house pattern doesn't clip,
+  though one with dozens of balls can.
+- The words, the chart of catches and the balls' arcs match the pattern.
+- The mouse, touch, keys and best score work.
 
 ## The code
 
-It's all in site/src.
+It's all in site/src, apart from the script that listens, which is in test/.
 
 - **The rules** are pulse, throws, pattern and show, each built on the one before.
-- **The state** and the clock are in game. layout and scene work out where everything is.
+- **The state** and the clock are in game, and a frame's arithmetic is in timing. layout and scene
+  work out where everything is.
 - **The sound** is made in voices, timed by sound_track and played by speaker.
 - **The views** start at app.
 
