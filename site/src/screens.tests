@@ -1,10 +1,54 @@
 // The page in windows of other sizes.
-import test_tabs { css, wait }
+import test_tabs { BoundingBox, BrowserTab, css, open_blank_tab, wait }
 import ./app
-import ./playing { SilentSpeaker, news, start_show, wait_for_beat }
+import ./playing { SilentSpeaker, news, start_show, throw, wait_for_beat }
 import ./speaker { Speaker }
 
 with test_tabs, Speaker = SilentSpeaker {}
+
+// Phones on their sides, small windows, tablets and upright phones.
+const windows = [
+  (568, 260),
+  (640, 280),
+  (667, 331),
+  (844, 340),
+  (640, 500),
+  (800, 600),
+  (1024, 700),
+  (1210, 700),
+  (768, 950),
+  (360, 640),
+]
+
+// A touch screen has larger text and buttons.
+fn start_show_on(has_touch_screen: Bool) -> BrowserTab {
+  tab = open_blank_tab()
+  if has_touch_screen { tab.add_touch_screen() }
+  tab.visit("/")
+  tab.set_frame_rate(12)
+  tab.click("Start the show")
+  tab
+}
+
+fn expect_inside(tab: BrowserTab, inner: Str, outer: Str) {
+  frame = tab.bounding_box(css(outer))
+  for box in tab.bounding_boxes(css(inner)) {
+    expect frame.x <= box.x and box.x + box.width <= frame.x + frame.width
+    expect frame.y <= box.y and box.y + box.height <= frame.y + frame.height
+  }
+}
+
+// Where the stage is in each window. The words under it mustn't be cut off to keep it there.
+fn stages(tab: BrowserTab) -> List<BoundingBox> {
+  var boxes = List<BoundingBox>()
+  for (width, height) in windows {
+    tab.resize(width, height)
+    expect_inside(tab, ".prompter p", ".prompter")
+    boxes.push(tab.bounding_box(css("#stage")))
+  }
+
+  boxes
+}
 
 test "in a small window, a mouse that's kept still throws at the same height after a refusal" {
   set_time_limit(120s)
@@ -19,4 +63,24 @@ test "in a small window, a mouse that's kept still throws at the same height aft
   }
 
   expect news(tab) == "Kick joins in, every 4 beats."
+}
+
+test "the stage keeps still in every window, whatever is said under it" {
+  set_time_limit(120s)
+  tab = start_show_on(each(false, true))
+  first = stages(tab)
+
+  // These bring a throw that joins, a refusal, a wait, a chorus with no room, and the finale.
+  throw(tab, :kick, 2)
+  expect stages(tab) == first
+  wait_for_beat(tab, 3)
+  throw(tab, :pan, 3)
+  expect news(tab).starts_with("Refused!") and stages(tab) == first
+  wait_for_beat(tab, 6)
+  throw(tab, :hat, 2)
+  for beat in [6, 9, 13] {
+    wait_for_beat(tab, beat)
+    tab.press("n")
+    expect stages(tab) == first
+  }
 }
