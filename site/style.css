@@ -59,6 +59,11 @@ button.primary:hover { background: #ffdb85 }
   pointer-events: none;
 }
 
+/* The words under a small stage need the window's whole width. */
+@media (max-width: 75rem) {
+  .theater { grid-template-areas: "stage panel" "prompter prompter" }
+}
+
 @media (orientation: portrait) {
   .theater {
     grid-template:

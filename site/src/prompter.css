@@ -1,11 +1,13 @@
+/* The stage takes the height that this leaves, so growing would move it under the pointer. */
 .prompter {
   grid-area: prompter;
   display: flex;
-  align-items: center;
+  align-items: safe center;
   justify-content: space-between;
   gap: 1rem;
-  min-height: 4.5rem;
+  height: 4.5rem;
   padding: 0.5rem 1.25rem;
+  overflow-y: auto;
   border-top: 1px solid var(--rule);
 }
 
@@ -15,12 +17,12 @@ p { margin: 0 }
 .advice { color: var(--faded) }
 button { flex: none }
 
-@media (orientation: portrait), (max-height: 30rem) {
-  .prompter { gap: 0.5rem; min-height: 5.75rem; padding: 0.5rem 0.75rem; font-size: 0.85rem }
+@media (orientation: portrait), (max-width: 55rem), (max-height: 30rem) {
+  .prompter { gap: 0.5rem; padding: 0.5rem 0.75rem; font-size: 0.85rem }
   .news { font-size: 0.95rem }
   p { line-height: 1.3 }
 }
 
 @media (orientation: portrait) {
-  .prompter { min-height: 6.5rem }
+  .prompter { height: auto; min-height: 6.5rem }
 }
