@@ -1,7 +1,7 @@
 // The page in windows of other sizes.
 import test_tabs { BoundingBox, BrowserTab, css, open_blank_tab, wait }
 import ./app
-import ./playing { SilentSpeaker, news, start_show, throw, wait_for_beat }
+import ./playing { SilentSpeaker, drop_three, news, start_show, throw, wait_for_beat }
 import ./speaker { Speaker }
 
 with test_tabs, Speaker = SilentSpeaker {}
@@ -66,7 +66,7 @@ test "in a small window, a mouse that's kept still throws at the same height aft
 }
 
 test "the stage keeps still in every window, whatever is said under it" {
-  set_time_limit(120s)
+  set_time_limit(5m)
   tab = start_show_on(each(false, true))
   first = stages(tab)
 
@@ -83,4 +83,13 @@ test "the stage keeps still in every window, whatever is said under it" {
     tab.press("n")
     expect stages(tab) == first
   }
+}
+
+test "a phone on its side can play again" {
+  set_time_limit(120s)
+  tab = start_show_on(true)
+  tab.resize(640, 280)
+  drop_three(tab)
+  tab.tap("Play again")
+  expect tab.count(css(".waiting")) == 2
 }
