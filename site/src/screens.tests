@@ -93,3 +93,27 @@ test "a phone on its side can play again" {
   tab.tap("Play again")
   expect tab.count(css(".waiting")) == 2
 }
+
+// A hover fails unless the pointer can get to its target.
+fn reach_in_every_window(tab: BrowserTab, buttons: [Str]) {
+  for (width, height) in windows {
+    tab.resize(width, height)
+    for button in buttons { tab.hover(button) }
+  }
+}
+
+test "every button can be reached in every window" {
+  set_time_limit(5m)
+  tab = start_show_on(true)
+  drop_three(tab)
+  reach_in_every_window(tab, ["Play again", "Encore", "Copy link"])
+  tab.click("Encore")
+  reach_in_every_window(tab, ["Start the show", "Stop listening", "Copy link"])
+  tab.click("Start the show")
+  throw(tab, :kick, 4)
+  reach_in_every_window(tab, ["Next chorus", "Pause", "Mute", "How to play"])
+  tab.click("How to play")
+  reach_in_every_window(tab, ["Got it"])
+  tab.click("Got it")
+  reach_in_every_window(tab, ["Carry on", "Start over"])
+}
