@@ -98,7 +98,7 @@ test "a phone on its side can play again" {
 fn reach_in_every_window(tab: BrowserTab, buttons: [Str]) {
   for (width, height) in windows {
     tab.resize(width, height)
-    for button in buttons { tab.hover(button) }
+    for button in buttons { expect tab.hover(button) succeeds }
   }
 }
 
