@@ -24,12 +24,17 @@ dd { margin: 0; font-size: 1.25rem; font-weight: 700; font-variant-numeric: tabu
 .rate dd { color: var(--gold) }
 .alarming dd { color: var(--alarm) }
 
-@media (orientation: portrait) {
-  aside { display: contents }
-  header { grid-area: title; align-items: center; padding: 0.3rem 0.3rem 0.3rem 0.75rem }
+@media (orientation: portrait), (max-height: 30rem) {
+  aside { gap: 0.5rem; padding-block: 0.5rem }
+  header { align-items: center }
   h1 { font-size: 1.25rem }
   h1 small { display: inline }
+  .applause dd, .rate dd, dd { font-size: 1.1rem }
+}
+
+@media (orientation: portrait) {
+  aside { display: contents }
+  header { grid-area: title; padding: 0.3rem 0.3rem 0.3rem 0.75rem }
   .playbill, dl { grid-area: figures; padding: 0 0.75rem 0.6rem }
   dl { display: flex; justify-content: space-between }
-  .applause dd, .rate dd, dd { font-size: 1.1rem }
 }

@@ -94,6 +94,16 @@ test "a phone on its side can play again" {
   expect tab.count(css(".waiting")) == 2
 }
 
+test "the figures are in view in every window" {
+  set_time_limit(120s)
+  tab = start_show_on(true)
+  for (width, height) in windows {
+    tab.resize(width, height)
+    figures = tab.bounding_box(css("aside dl"))
+    expect figures.y + figures.height <= tab.bounding_box(css(".prompter")).y
+  }
+}
+
 // A hover fails unless the pointer can get to its target.
 fn reach_in_every_window(tab: BrowserTab, buttons: [Str]) {
   for (width, height) in windows {
