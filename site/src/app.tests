@@ -280,6 +280,14 @@ test "a double click on a card's button doesn't throw a ball" {
   expect tab.count(css(".juggled")) == 0 and tab.count(css(".waiting")) == 2
 }
 
+test "a double click that closes the help doesn't throw a ball" {
+  tab = start_show()
+  wait(1s)
+  tab.click("How to play")
+  tab.double_click("Got it")
+  expect tab.count(css(".juggled")) == 0
+}
+
 test "a muted show goes on in silence" {
   tab = start_show()
   tab.click("Mute")
