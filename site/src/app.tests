@@ -288,6 +288,52 @@ test "a double click that closes the help doesn't throw a ball" {
   expect tab.count(css(".juggled")) == 0
 }
 
+type Cover = playbill | finale | intermission | help | backdrop
+
+// Brings up something that stands between the player and a ball, and gives what puts it away.
+fn cover_stage(tab: BrowserTab, cover: Cover) -> Text {
+  match cover {
+    :playbill => {
+      tab.resize(390, 760)
+      tab.reload()
+      "Start the show"
+    }
+    :finale => {
+      drop_three(tab)
+      "Play again"
+    }
+    :intermission => {
+      throw(tab, :kick, 4)
+      wait_for_beat(tab, 3)
+      tab.click("Pause")
+      "Carry on"
+    }
+    :help => {
+      tab.click("How to play")
+      "Got it"
+    }
+    :backdrop => {
+      tab.click("How to play")
+      tab.point_at(css("dialog"), -100.0, 100.0)
+      css("dialog")
+    }
+  }
+}
+
+test "after any double click that uncovers the stage, it takes another click to throw" {
+  set_time_limit(120s)
+  tab = start_show()
+  wait(1s)
+  cover = each(Cover.playbill, Cover.finale, Cover.intermission, Cover.help, Cover.backdrop)
+  tab.double_click(cover_stage(tab, cover))
+  balls = if cover is :intermission { 1 } else { 0 }
+  expect tab.count(css(".juggled")) == balls and figures(tab).has("Drops 0 of 3")
+  wait(400ms)
+  tab.point_at(css("#stage"), 105.0, 232.0)
+  tab.pointer_down()
+  expect tab.count(css(".juggled")) == balls + 1
+}
+
 test "a muted show goes on in silence" {
   tab = start_show()
   tab.click("Mute")
