@@ -142,7 +142,7 @@ pub fn resume() {
   take_stage()
 }
 
-// The stage ignores presses while this runs, or a double click on a card's button would throw.
+// The stage ignores presses while this runs, or a double click that uncovers it would throw.
 pub action take_stage() {
   restart if running
 

@@ -9,6 +9,12 @@ import ./show { chorus_beats }
 pub view Toolbar() {
   var shows_help = false
 
+  // A show that's waiting for its first throw wasn't paused, so its stage is live at once.
+  fn close_help() {
+    @shows_help = false
+    if game.takes_throws { game.take_stage() }
+  }
+
   <div class="toolbar">
     <button
       class="ghost icon"
@@ -42,7 +48,7 @@ pub view Toolbar() {
       <Icon name={icons.pause}/>
     </button>
   </div>
-  if @shows_help { <Help on.close={@shows_help = false}/> }
+  if @shows_help { <Help on.close={close_help()}/> }
 }
 
 view Help(on.close) {
