@@ -113,6 +113,22 @@ test "holding the space bar throws one ball" {
   expect tab.count(css(".juggled")) == 1
 }
 
+test "a space bar that's still down as the show ends doesn't start another" {
+  tab = start_show()
+  throw(tab, :kick, 4)
+  for beat in [3, 5] {
+    wait_for_beat(tab, beat)
+    throw(tab, :snare, 3)
+  }
+
+  wait_for_beat(tab, 8)
+  tab.key_down("space")
+  wait(3s)
+  tab.key_repeat("space")
+  tab.key_up("space")
+  expect tab.is_visible("2 applause")
+}
+
 // How many beats ahead each light on the aimed line is, for the next ten beats.
 fn lights(tab: BrowserTab) -> List<Int> {
   List
