@@ -129,6 +129,22 @@ test "a space bar that's still down as the show ends doesn't start another" {
   expect tab.is_visible("2 applause")
 }
 
+test "a card answers a new press of the space bar, and no key that was down before it came" {
+  tab = start_show()
+  throw(tab, :kick, 4)
+  key = each("space", "enter", "up", "left", "n", "m")
+  tab.key_down(key)
+  if each(false, true) { tab.click("Pause") } else { wait(30s) }
+  tab.key_repeat(key)
+  tab.key_up(key)
+  expect tab.count(css("section")) == 1
+
+  tab.key_down("space")
+  tab.key_repeat("space")
+  tab.key_up("space")
+  expect tab.count(css("section")) == 0
+}
+
 // How many beats ahead each light on the aimed line is, for the next ten beats.
 fn lights(tab: BrowserTab) -> List<Int> {
   List
