@@ -26,7 +26,10 @@ pub const all_commands = playing_commands + general_commands
 var listener = shortcuts.Listener()
 
 pub fn press(event: KeyEvent) {
-  // Outside play, the space bar and the arrows are left to the browser.
+  // A space bar that's still down when a card appears would press its button.
+  if event.key == " " and event.repeat and not game.is_in_lobby { event.prevent_default() }
+
+  // Otherwise, outside play, the space bar and the arrows are left to the browser.
   commands = if game.takes_throws { all_commands } else { general_commands }
   order = @listener.press(event, commands) else return
   match order {
