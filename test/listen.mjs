@@ -132,3 +132,19 @@ test("the strikes are back on the beat after the audio has stalled", async () =>
   const { both } = await studio.record("/", { length: 3200, steps, frameGap: 100 });
   assertStruck(both, [1200, 2800]);
 });
+
+test("a ball that has landed is heard, though a pause beats its sound to the speaker", async () => {
+  // The audio falls 30 ms behind, so the ball is seen to land at 1184, and is to sound at 1200.
+  const pause = [{ at: 1190, press: "p" }, { at: 1800, press: "p" }];
+  const steps = [...throwKick, { at: 1100, stall: 30 }, ...pause];
+  assertStruck((await studio.record("/", { length: 2400, steps, frameGap: 16 })).both, [1200]);
+});
+
+// This abandons the show at 2000, and throws another kick, which is struck at 3200.
+const startOver = [{ press: "p" }, { click: "Start over" }, { press: " " }]
+  .map((step) => ({ ...step, at: 2000 }));
+
+test("a strike is heard, though the last show was muted on the same beat", async () => {
+  const steps = [...throwKick, { at: 1300, press: "m" }, ...startOver, { at: 2900, press: "m" }];
+  assertStruck((await studio.record("/", { length: 3600, steps })).both, [1200, 3200]);
+});
