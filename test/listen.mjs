@@ -148,3 +148,25 @@ test("a strike is heard, though the last show was muted on the same beat", async
   const steps = [...throwKick, { at: 1300, press: "m" }, ...startOver, { at: 2900, press: "m" }];
   assertStruck((await studio.record("/", { length: 3600, steps })).both, [1200, 3200]);
 });
+
+test("a strike sounds once, whenever a pause comes and however late the audio runs", async () => {
+  for (const stall of [10, 24, 38]) {
+    for (let pausedAt = 1140; pausedAt <= 1220; pausedAt += 10) {
+      const pause = [{ at: pausedAt, press: "p" }, { at: 1500, press: "p" }];
+      const steps = [...throwKick, { at: 1100, stall }, ...pause];
+      const heard = onsets((await studio.record("/", { length: 1800, steps, frameGap: 16 })).both);
+      assert.equal(heard.length, 1, `heard [${heard}], ${stall} ms late and paused at ${pausedAt}`);
+    }
+  }
+});
+
+test("a show sounds just while it's unmuted, wherever the last one left off", async () => {
+  for (const mutedAt of [700, 1100, 1300, 1700]) {
+    for (const unmutedAt of [2100, 2500, 2900, 3100, 3300]) {
+      const mute = [{ at: mutedAt, press: "m" }, { at: unmutedAt, press: "m" }];
+      const steps = [...throwKick, ...mute, ...startOver];
+      const { both } = await studio.record("/", { length: 3600, steps });
+      assertStruck(both, [1200, 3200].filter((time) => time < mutedAt || time > unmutedAt));
+    }
+  }
+});
