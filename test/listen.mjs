@@ -170,3 +170,9 @@ test("a show sounds just while it's unmuted, wherever the last one left off", as
     }
   }
 });
+
+test("starting a show takes back the lobby's coming strike", async () => {
+  const steps = [...listen, { at: 1150, click: "Start the show" }];
+  const { both } = await studio.record("/?pattern=kick.4.2.1", { length: 1600, steps });
+  assert.equal(peak(both), 0);
+});

@@ -110,7 +110,7 @@ pub fn toggle_mute() {
 }
 
 fn reset_sound() {
-  sound_track.interrupt()
+  sound_track.interrupt(@now)
   if @is_audible { Speaker.wake() }
 }
 
@@ -120,6 +120,7 @@ pub fn start() {
   @attempt = none
   @now = F64(@performance.beat)
   @grown_arms = F64(@performance.arms)
+  sound_track.rewind()
   resume()
 }
 
@@ -133,7 +134,7 @@ pub fn play_encore() {
 pub fn pause() {
   if not @can_pause { return }
   @is_paused = true
-  sound_track.interrupt()
+  sound_track.interrupt(@now)
 }
 
 pub fn resume() {

@@ -21,10 +21,19 @@ pub fn follow(scene: Scene, frame_time: F64, beat_ms: F64) {
   sound_strikes(scene.pattern, beat, frame_time + beats_left * beat_ms)
 }
 
-// Call this when the balls stop or are replaced, since a strike that's been cued may not happen.
-pub fn interrupt() {
+// Call this when the balls or the sound stop, at the time `now`, to take back a coming strike.
+pub fn interrupt(now: F64) {
+  // A ball that has landed is left to sound, since its beat won't be due again.
+  beat = due_beat(now) else return
+
   // A strike that has already sounded mustn't be cued again.
-  if Speaker.cancel() { @cued_beat = none }
+  if @cued_beat == beat and Speaker.cancel() { @cued_beat = none }
+}
+
+// Call this when the count starts again, since the cued beat belongs to other balls.
+pub fn rewind() {
+  _ = Speaker.cancel()
+  @cued_beat = none
 }
 
 pub fn sound_strikes(pattern: Pattern, beat: Int, at: F64) {
