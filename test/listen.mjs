@@ -105,6 +105,13 @@ async function assertUnclipped(address) {
 
 test("eight snares at once don't clip", () => assertUnclipped(crowd(["snare"], 8)));
 
+test("no crowd clips, on any drum or on all of them, up to the largest link", async () => {
+  const everyDrum = Object.keys(kit);
+  for (const drums of [...everyDrum.map((drum) => [drum]), everyDrum]) {
+    for (const size of [16, 128]) await assertUnclipped(crowd(drums, size));
+  }
+});
+
 // These two hi-hats take turns, so that every beat is struck, at the top tempo. The page opens with
 // one of them on the drum.
 const quickest = "/?pattern=hat.2.17.1_hat.2.17.2";
