@@ -34,8 +34,23 @@ fn Rig.new() -> Rig {
   mixer = GainNode(context, gain: 0.6)
   limiter = DynamicsCompressorNode(context, threshold: -8, knee: 6, ratio: 16, attack: 0.002)
   mixer.connect(limiter)
-  limiter.connect(context.destination)
+  connect_through_ceiling(limiter, context)
   Rig { context, mixer, sounds: Drum.all.map(drum => buffer_of(voices.samples(drum))) }
+}
+
+// The limiter is too slow for the first instant of many strikes at once.
+fn connect_through_ceiling(limiter: DynamicsCompressorNode, context: AudioContext) {
+  // A curve covers the levels from -1 to 1, so the sound is scaled down to fit it.
+  (loudest, steps) = (4.0, 1000)
+  curve = List.filled_by(
+    2 * steps + 1,
+    step => voices.rounded_off(loudest * F64(step - steps) / F64(steps)),
+  )
+  scaler = GainNode(context, gain: 1.0 / loudest)
+  ceiling = WaveShaperNode(context, curve: curve)
+  limiter.connect(scaler)
+  scaler.connect(ceiling)
+  ceiling.connect(context.destination)
 }
 
 fn buffer_of(samples: [F32]) -> AudioBuffer {

@@ -78,3 +78,18 @@ pub fn semitones(drum: Drum, hand: Int) -> Int {
 
   tune[hand % tune.size]
 }
+
+// The mix is left as it is up to this level.
+const clean_level = 0.85
+
+// Bends a louder level so that it stays short of 1, where a sound card would cut it off.
+pub fn rounded_off(level: F64) -> F64 {
+  claim if level.abs() <= clean_level { result == level }
+  claim if level.is_finite() { -1.0 < result < 1.0 }
+
+  over = level.abs() - clean_level
+  if over <= 0.0 { return level }
+  room = 0.99 - clean_level
+  bent = clean_level + room * (over / (over + room))
+  if level < 0.0 { -bent } else { bent }
+}
