@@ -63,7 +63,7 @@ pub fn Show.planned(self, aim: Aim) -> Throw {
 }
 
 pub fn Show.throw(edit self, aim: Aim) -> Outcome {
-  spec planned = old @planned(aim)
+  spec planned = Throw { start: old @beat, height: aim.height, drum: aim.drum, hands: old @arms }
   claim (result is :no_ball) == not old @has_ball_ready()
 
   // A throw joins on an open beat, and on no other.
@@ -80,6 +80,9 @@ pub fn Show.throw(edit self, aim: Aim) -> Outcome {
   claim @beat == old @beat and @next_chorus_on == old @next_chorus_on and @chorus == old @chorus
   claim @applause == old @applause
   claim @ending == old @ending or @drops == max_drops
+
+  // It never keeps the player from a waiting ball for more than two beats.
+  claim result is :no_ball or @beat < @ready_on <= @beat + 2
 
   if not @has_ball_ready() { return :no_ball }
   throw = @planned(aim)

@@ -16,6 +16,8 @@ pub fn beats_in_frame(frame_ms: F64, arms: HandCount) -> F64 {
 
 // The beat that's at most half a beat away and not yet past, if there is one.
 pub fn due_beat(now: F64) -> Int? {
+  claim if 0.0 <= now <= 4_000_000_000.0 and result is some(due) { now <= F64(due) <= now + 0.5 }
+
   beat = whole(now + 0.5)
   if F64(beat) >= now { beat } else { none }
 }
