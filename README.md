@@ -11,6 +11,20 @@ It's written in Stet, whose pages are experimental. It has been tried only in Ch
     stet test --scripts  # also records the page's sound, and checks it
     stet prove
 
+## Open questions for the owner
+
+- **Should an abandoned show count as a best score?** Only one that ends does. Start over with 5,000
+  applause, and a show of 2 can then be "Your best show yet". It could be saved at each pause.
+- **Should a show outlast a reload?** It doesn't, and its link can be copied only after it ends and
+  before the next one starts. The last pattern could be kept in the browser.
+- **Which of two fingers aims?** The newest does, so a resting thumb doesn't block the game, but a
+  brush against the stage throws a ball. The first finger could keep the aim instead.
+- **Is the mix right?** Nobody has judged it by ear. The loudest peaks are rounded off, which will
+  roughen many strikes at once. Each could be played more softly instead.
+- **Are the extremes worth more work?** A link with 128 balls draws at about 30 frames a second with
+  no GPU. A wide window under about 500 pixels across, as at 400% zoom, leaves the stage little or
+  no room.
+
 ## How to play
 
 - **Aim** above a drum, at one of the lines. Its number, from 2 to 8, is how many beats the ball
@@ -40,10 +54,10 @@ proof stops, if something that it needs is only tested.
 - **Catches.** A hand catches at most one ball on any beat. That includes a pattern that's read from
   a link. The definitions of a catch and of a strike are tested against examples, and the first also
   by following balls from hand to hand.
-- **Throws.** A throw joins the pattern if, and only if, none of its catches would ever clash. A
-  refused throw leaves the pattern as it was, and costs one drop. Its refusal names a real clash,
-  with its hand and the other ball, and there's none on an earlier beat. The wait for the next ball
-  is only tested.
+- **Throws.** A throw joins the pattern, with the drum and height that were aimed at, if and only if
+  none of its catches would ever clash. A refused throw leaves the pattern as it was, and costs one
+  drop. Its refusal names a real clash, with its hand and the other ball, and there's none on an
+  earlier beat. A throw holds up the next ball for two beats at most.
 - **Lights.** A throw joins on a beat that the rules call open, and on no other. A coming beat, of
   this chorus or the next, stays open or dark until it has passed, unless the player throws or
   hurries. Drawing the lights on those beats is only tested.
@@ -57,14 +71,16 @@ proof stops, if something that it needs is only tested.
   Throwing and hurrying add none.
 - **Hurrying** ends the chorus with the bar, never lengthens it, and changes nothing else. That it
   isn't offered when it would end the show is only tested.
-- **Strikes.** The speaker is told to play only the drums that balls strike on the beat that's due,
-  each with the hand that its ball is bound for. When a beat is sent, each of its strikes is sent
-  just once, and for the same time. It's only tested that the page passes the right pattern and
+- **Strikes.** The speaker is told to play only the drums that balls strike within the next half
+  beat, each with the hand that its ball is bound for. When a beat is sent, each of its strikes is
+  sent just once, and for the same time. It's only tested that the page passes the right pattern and
   time, sends each beat once, and sends none during a pause or a mute, or after the show's end. No
   claim stops new code from using the browser's audio without the speaker.
 - **Slow frames.** At any tempo, a frame moves the balls by less than half a beat, and a beat that
-  it reaches was due on the frame before. That covers the first four billion beats. That each frame
-  sends the beat that's due is only tested.
+  it reaches was due on the frame before. That each frame sends the beat that's due is only
+  tested. This rule, and the half beat above, cover the first four billion beats.
+- **Loudness.** The mix's last step keeps any level short of clipping, and changes none up to 85% of
+  that. That the sound goes through it is only tested.
 - **Links.** A link's text reads back as the pattern that it was made from, and every show with a
   ball in the air and up to 128 arms has one. The longest show that a search has found has 68 balls.
   Copying the text, and reading it from the address, are only tested.
@@ -73,12 +89,13 @@ These are only tested.
 
 - **What's heard.** test/listen.mjs records the built page's audio in Chromium, on a virtual clock.
   It checks each drum's pitch, side, loudness and timing, the silence before a strike, pausing,
-  muting, slow frames and an unsteady audio clock. No test uses a real sound card, or judges the
-  mix.
-- Each drum's samples start at once, stay in range and die away. The house pattern doesn't clip,
-  though one with dozens of balls can.
+  muting, slow frames, an unsteady audio clock and up to 128 strikes at once. No test uses a real
+  sound card.
+- Each drum's samples start at once, stay in range and die away.
 - The words, the chart of catches and the balls' arcs match the pattern.
-- The mouse, touch, keys and best score work.
+- The mouse, touch, keys and best score work. A double click on a card or the help throws no ball,
+  and a key that's being held doesn't dismiss a card.
+- In ten sizes of window, from phones up, the stage keeps still and every button can be reached.
 
 ## The code
 
