@@ -22,8 +22,8 @@ It's written in Stet, whose pages are experimental. It has been tried only in Ch
 - **Is the mix right?** Nobody has judged it by ear. The loudest peaks are rounded off, which will
   roughen many strikes at once. Each could be played more softly instead.
 - **Are the extremes worth more work?** A link with 128 balls draws at about 30 frames a second with
-  no GPU. A wide window under about 500 pixels across, as at 400% zoom, leaves the stage little or
-  no room.
+  no GPU. A landscape window under about 500 pixels wide, as at 400% zoom, leaves the stage little
+  or no room.
 
 ## How to play
 
