@@ -11,20 +11,6 @@ It's written in Stet, whose pages are experimental. It has been tried only in Ch
     stet test --scripts  # also records the page's sound, and checks it
     stet prove
 
-## Open questions for the owner
-
-- **Should an abandoned show count as a best score?** Only one that ends does. Start over with 5,000
-  applause, and a show of 2 can then be "Your best show yet". It could be saved at each pause.
-- **Should a show outlast a reload?** It doesn't, and its link can be copied only after it ends and
-  before the next one starts. The last pattern could be kept in the browser.
-- **Which of two fingers aims?** The newest does, so a resting thumb doesn't block the game, but a
-  brush against the stage throws a ball. The first finger could keep the aim instead.
-- **Is the mix right?** Nobody has judged it by ear. The loudest peaks are rounded off, which will
-  roughen many strikes at once. Each could be played more softly instead.
-- **Are the extremes worth more work?** A link with 128 balls draws at about 30 frames a second with
-  no GPU. A landscape window under about 500 pixels wide, as at 400% zoom, leaves the stage little
-  or no room.
-
 ## How to play
 
 - **Aim** above a drum, at one of the lines. Its number, from 2 to 8, is how many beats the ball
@@ -33,17 +19,43 @@ It's written in Stet, whose pages are experimental. It has been tried only in Ch
   throw counts on the nearest beat. One on an unlit beat is refused, and that's a drop.
 - **Mix the heights.** Each strike earns a point of applause for each different height in the air.
 - **Keep up.** He starts with two arms and two balls, and each chorus of 32 beats adds one of each.
-  The show ends at the third drop, or when a chorus ends with two balls waiting. In some choruses
-  nothing fits. Hold the ball then, since another arm changes what does.
+  The show ends at the third drop, or when a chorus ends with two or more balls waiting. In some
+  choruses nothing fits. Hold the ball then, since another arm changes what does, or call one back.
 
 The arrow keys aim, Space throws, N ends the chorus early, P pauses and M mutes. After a show you
 can hear its pattern again, or copy a link that plays it. A link holds up to 128 arms, and the page
 says so if a pattern is too large. Your best score stays in your browser.
 
 The brief leaves open which hand catches a ball. Here a ball leaves the newest hand, and then visits
-in order all the hands that the drummer had when it was first thrown. So every ball shares hands
+in order all the hands that the drummer had when you threw it. So every ball shares hands
 with every other, which is why more arms don't make it easy. The tuned drums sound a note for each
 hand, so a ball's round is also a tune.
+
+### Calling a ball back
+
+- **Call** a ball from the list of those in the air, which has the oldest first. Click it, tap it,
+  or reach it with Tab and press Enter or Space. Pointing at it, or reaching it, singles it out on
+  the stage. A call costs no drop, earns nothing, throws nothing and doesn't hold up the next throw.
+- **It flies on** to its first catch after the nearest beat, and strikes its drum on the way. That
+  catch can still refuse a throw, but the later ones block nothing from the moment of the call.
+- **From the beat of that catch it's waiting,** like any other ball, and no longer counts for
+  applause or stars. Until then it isn't waiting, so a ball that's back on a chorus's first beat
+  doesn't end the chorus before.
+- **There's no call** during a pause, while a ball is on its way back, with only one ball in the air,
+  or with four waiting. There's no hurrying while a ball is on its way back, or two or more wait.
+- **A hint** marks a ball when two or more are waiting, nothing fits and a call is allowed. It's the
+  one whose call would leave the most lights in the rest of the chorus, at all heights, and the
+  oldest on a tie, even at none. B calls it, and so does a button under the stage.
+- **The encore and the link** leave out a ball that was on its way back when the show ended.
+
+## Limits
+
+- Only a finished show counts as a best score.
+- A reload loses the show.
+- The newest finger aims, so a brush against the stage throws a ball.
+- The mix stays as it is. Its loudest peaks are rounded off, which roughens many strikes at once.
+- So do the extremes. A link with 128 balls draws at about 30 frames a second with no GPU. A
+  landscape window under about 500 pixels wide, as at 400% zoom, leaves the stage little or no room.
 
 ## The rules that it keeps
 
