@@ -248,6 +248,7 @@ test "the show ends when a chorus ends with two balls waiting" {
     "9 applause",
     "2 choruses, 3 arms and 1 ball in the air",
   ]
+  expect tab.texts(css(".prompter p")) == ["The curtain falls.", "The show is over."]
 }
 
 // Reads the beats of a hand's dots off a ladder that has two columns.

@@ -1,6 +1,5 @@
 // The strip under the stage, which says what's just happened and what to do next.
 import ./game { Attempt }
-import ./pattern { Pattern }
 import ./show { Show }
 
 pub view Prompter() {
@@ -12,7 +11,7 @@ pub view Prompter() {
       } else {
         if game.attempt is some(attempt) {
           <p class="news" class.refused={attempt.refusal is not none}>
-            {news(attempt, game.pattern)}
+            {news(attempt, game.performance)}
           </p>
         } else {
           <p class="news">
@@ -28,11 +27,15 @@ pub view Prompter() {
   </div>
 }
 
-fn news(attempt: Attempt, pattern: Pattern) -> Text {
+fn news(attempt: Attempt, show: Show) -> Text {
+  if attempt.refusal is some(refusal) {
+    rival = show.pattern.throws[refusal.ball].drum.label.lower_ascii()
+    return "Refused! On beat {refusal.beat}, hand {refusal.hand + 1} already catches a {rival} ball."
+  }
+
+  if show.ending is not none { return "The curtain falls." }
   throw = attempt.throw
-  refusal = attempt.refusal else return "{throw.drum.label} joins in, every {throw.height} beats."
-  rival = pattern.throws[refusal.ball].drum.label.lower_ascii()
-  "Refused! On beat {refusal.beat}, hand {refusal.hand + 1} already catches a {rival} ball."
+  "{throw.drum.label} joins in, every {throw.height} beats."
 }
 
 fn advice(show: Show) -> Text {
