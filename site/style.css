@@ -33,6 +33,9 @@ button:not(.ghost, .primary):enabled:hover { background: #4c3774 }
 button.primary { background: var(--gold); color: var(--ink); font-weight: 700 }
 button.primary:hover { background: #ffdb85 }
 
+/* A notice has dark words, which its button would inherit. */
+#notices button { padding-inline: 0.6rem; color: var(--cream); text-decoration: none }
+
 .theater {
   display: grid;
   grid-template: "stage panel" minmax(0, 1fr) "prompter panel" auto / minmax(0, 1fr) 20rem;
