@@ -10,8 +10,9 @@ pub type Pattern { pub readonly throws: List<Throw> }
     every earlier in 0..later { never_clash(@throws[later], @throws[earlier]) }
   }
 
-// Why a throw can't join: on `beat`, `hand` would have to catch both it and `ball`.
-pub data Refusal { beat: Int, hand: Int, ball: Int }
+// Why a throw can't join: on `beat`, `hand` would have to catch both it and `ball`. The drum is
+// that ball's, and stays right after the ball has left its place.
+pub data Refusal { beat: Int, hand: Int, ball: Int, drum: Drum }
 
 // A ball on a drum, about to bounce on to `hand`.
 pub data Strike { ball: Int, drum: Drum, hand: Int }
@@ -38,6 +39,7 @@ pub fn Pattern.add(edit self, throw: Throw) -> Refusal? {
 // The clash is a real one, and no ball clashes in any hand on an earlier beat.
 pub spec fn is_first_clash(others: [Throw], throw: Throw, refusal: Refusal) -> Bool {
   0 <= refusal.ball < others.size
+    and others[refusal.ball].drum == refusal.drum
     and clash_at(throw, others[refusal.ball], refusal.hand, refusal.beat)
     and every other in others { is_clear_before(throw, other, refusal.beat) }
 }
@@ -65,7 +67,7 @@ fn first_clash(others: [Throw], throw: Throw) -> Refusal? {
 
     clash = throw.first_clash(other) else continue
     if first is some(refusal) and refusal.beat <= clash.beat { continue }
-    first = Refusal { beat: clash.beat, hand: clash.hand, ball }
+    first = Refusal { beat: clash.beat, hand: clash.hand, ball, drum: other.drum }
   }
 
   first

@@ -17,7 +17,7 @@ test "a refusal names the earliest clash, even when that's with a later ball" {
   // Hand 0 would catch this on 15, 24, 33… and hand 1 on 18, 27…. It meets the kick on 45.
   throw = Throw { start: 12, height: 3, drum: :snare, hands: 3 }
   expect not pattern.has_room_for(throw)
-  expect pattern.add(throw) == Refusal { beat: 18, hand: 1, ball: 1 }
+  expect pattern.add(throw) == Refusal { beat: 18, hand: 1, ball: 1, drum: :hat }
   expect pattern.throws == [kick, hat]
 }
 
@@ -27,7 +27,7 @@ test "a clash is found though it's hundreds of beats away" {
 
   // These are caught together every 56 beats, but in different hands the first six times.
   throw = Throw { start: 5, height: 8, drum: :bell, hands: 11 }
-  expect pattern.add(throw) == Refusal { beat: 365, hand: 0, ball: 0 }
+  expect pattern.add(throw) == Refusal { beat: 365, hand: 0, ball: 0, drum: :kick }
 }
 
 test "a ball strikes its drum on the beat before each catch, and on no other" {

@@ -29,7 +29,7 @@ pub view Prompter() {
 
 fn news(attempt: Attempt, show: Show) -> Text {
   if attempt.refusal is some(refusal) {
-    rival = show.pattern.throws[refusal.ball].drum.label.lower_ascii()
+    rival = refusal.drum.label.lower_ascii()
     return "Refused! On beat {refusal.beat}, hand {refusal.hand + 1} already catches a {rival} ball."
   }
 

@@ -59,7 +59,7 @@ test "the third refusal ends the show" {
   for beat in [9, 17, 25] {
     expect show.ending is none
     show.play_to(beat)
-    expect show.throw(kick) == :refused(Refusal { beat: beat + 4, hand: 0, ball: 0 })
+    expect show.throw(kick) == :refused(Refusal { beat: beat + 4, hand: 0, ball: 0, drum: :kick })
   }
 
   show.tick()
