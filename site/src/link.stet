@@ -61,7 +61,9 @@ fn decode_throw(text: Str) -> Throw? {
 }
 
 fn is_drawable(throw: Throw) -> Bool {
-  throw.hands <= most_arms and 1 <= throw.start <= most_arms * chorus_beats
+  throw.hands <= most_arms
+    and 1 <= throw.start <= most_arms * chorus_beats
+    and not throw.is_called()
 }
 
 pub spec fn has_link(pattern: Pattern) -> Bool {

@@ -1,7 +1,7 @@
-// The balls that are in the air, and the rule for adding one.
+// The balls that are in the air, and the rules for adding one and taking one out.
 import ./kit { Drum }
 import ./pulse { Beat }
-import ./throws { Throw, clash_at, highest, lowest, never_clash }
+import ./throws { Throw, clash_at, highest, is_called_on, lowest, never_clash }
 
 // A ball is known by its place in `throws`.
 pub type Pattern { pub readonly throws: List<Throw> }
@@ -34,6 +34,29 @@ pub fn Pattern.add(edit self, throw: Throw) -> Refusal? {
   refusal = first_clash(@throws, throw)
   if refusal is none { @throws.push(throw) }
   refusal
+}
+
+// Gives a ball its last catch, which is its first after this beat.
+pub fn Pattern.call(edit self, ball: Int, beat: Int) {
+  require 0 <= ball < @throws.size and beat >= @throws[ball].start and not @throws[ball].is_called()
+  claim is_call(old @throws, @throws, ball, beat)
+
+  @throws[ball] = @throws[ball].called_on(beat)
+}
+
+// One ball has been called on this beat, and no other has changed.
+pub spec fn is_call(earlier: [Throw], later: [Throw], ball: Int, beat: Int) -> Bool {
+  later.size == earlier.size
+    and 0 <= ball < later.size
+    and is_called_on(earlier[ball], later[ball], beat)
+    and every other in 0..later.size { other == ball or later[other] == earlier[other] }
+}
+
+pub fn Pattern.remove(edit self, ball: Int) {
+  require 0 <= ball < @throws.size
+  claim @throws == (old @throws)[..ball] + (old @throws)[ball + 1..]
+
+  _ = @throws.remove(ball)
 }
 
 // The clash is a real one, and no ball clashes in any hand on an earlier beat.

@@ -43,3 +43,16 @@ test "variety counts each height once" {
   expect pattern.variety() == 2
   expect Pattern().variety() == 0
 }
+
+test "a called ball strikes and blocks up to its last catch, and not after" {
+  var pattern = kick_and_hat()
+  pattern.call(0, 6)
+  expect pattern.strikes(8).size == 1 and pattern.strikes(12).is_empty()
+  expect pattern.add(Throw { ..kick, start: 5, height: 2 })
+    == Refusal { beat: 9, hand: 1, ball: 0, drum: :kick }
+
+  // This would have met the kick on every catch, from beat 13.
+  expect pattern.add(Throw { ..kick, start: 9 }) is none
+  pattern.remove(0)
+  expect pattern.throws == [hat, Throw { ..kick, start: 9 }]
+}

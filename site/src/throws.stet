@@ -1,4 +1,4 @@
-// One ball's endless round: from a hand, up, down on to a drum, and on to the next hand.
+// One ball's round: from a hand, up, down on to a drum, and on to the next hand.
 import ./kit { Drum }
 import ./pulse { Beat, Pulse }
 
@@ -12,21 +12,29 @@ pub type Height = Int where lowest <= it <= highest
 pub type HandCount = Int where it >= 2
 
 // Hands are numbered from 0. A ball leaves the last of its `hands` on the beat `start`, and is then
-// passed round all of them in order. Hands that grow later take no part in its round.
-pub data Throw { start: Int, height: Height, drum: Drum, hands: HandCount }
+// passed round all of them in order. Hands that grow later take no part in its round. The
+// round is endless, unless the ball is called back, which gives it a last catch.
+pub data Throw { start: Int, height: Height, drum: Drum, hands: HandCount, last_catch: Int? = none }
 
 // Two balls that would land in one hand on one beat.
 pub data Clash { beat: Int, hand: Int }
 
 // What a catch is. Every claim about clashes rests on this definition.
 pub spec fn Throw.is_caught(self, hand: Int, beat: Int) -> Bool {
+  @is_on_round(hand, beat) and not (@last_catch is some(last) and beat > last)
+}
+
+// The catches that a ball makes if it's never called back.
+pub spec fn Throw.is_on_round(self, hand: Int, beat: Int) -> Bool {
   elapsed = beat - @start
   elapsed > 0 and elapsed % @height == 0 and (elapsed / @height - 1) % @hands == hand
 }
 
 // What a strike is.
 pub spec fn Throw.is_on_drum(self, beat: Int) -> Bool {
-  beat > @start and (beat - @start) % @height == @height - 1
+  beat > @start
+    and (beat - @start) % @height == @height - 1
+    and not (@last_catch is some(last) and beat >= last)
 }
 
 pub spec fn clash_at(a: Throw, b: Throw, hand: Int, beat: Int) -> Bool {
@@ -46,14 +54,34 @@ pub fn Throw.catcher(self, beat: Int) -> Int? {
   }
 
   elapsed = beat - @start
-  if elapsed <= 0 or elapsed % @height != 0 { return none }
+  if elapsed <= 0 or elapsed % @height != 0 or @is_gone_on(beat) { return none }
   (elapsed / @height - 1) % @hands
 }
 
-// The beats on which one of its hands catches the ball.
+pub fn Throw.is_called(self) -> Bool { @last_catch is not none }
+
+fn Throw.is_gone_on(self, beat: Int) -> Bool { @last_catch is some(last) and beat > last }
+
+// The same throw, cut short at its first catch after this beat.
+pub fn Throw.called_on(self, beat: Int) -> Throw {
+  require beat >= @start and not @is_called()
+  claim is_called_on(self, result, beat)
+
+  Throw { ..self, last_catch: beat + @height - (beat - @start) % @height }
+}
+
+// `called` is caught just as `throw` is up to its first catch after `beat`, and never again.
+pub spec fn is_called_on(throw: Throw, called: Throw, beat: Int) -> Bool {
+  last = called.last_catch else return false
+  called == Throw { ..throw, last_catch: last }
+    and beat < last <= beat + throw.height
+    and (last - throw.start) % throw.height == 0
+}
+
+// The beats on which one of its hands catches the ball, if it's never called back.
 fn Throw.visits(self, hand: Int) -> Pulse {
   require 0 <= hand < @hands
-  claim every beat: Beat { result.has(beat.number) == @is_caught(hand, beat.number) }
+  claim every beat: Beat { result.has(beat.number) == @is_on_round(hand, beat.number) }
 
   Pulse { first: @start + (hand + 1) * @height, period: @hands * @height }
 }
@@ -62,6 +90,16 @@ fn Throw.visits(self, hand: Int) -> Pulse {
 pub fn Throw.clashes_with(self, other: Throw) -> Bool {
   claim result == not never_clash(self, other)
 
+  // There are only a few beats to try before a called ball's last catch.
+  if other.last_catch is some(last) {
+    for beat in @start..=last {
+      if @catcher(beat) is some(hand) and other.catcher(beat) == hand { return true }
+    }
+
+    return false
+  }
+
+  if @is_called() { return @first_clash(other) is not none }
   for hand in 0..min(@hands, other.hands) {
     if @visits(hand).meets(other.visits(hand)) { return true }
   }
@@ -82,6 +120,7 @@ pub fn Throw.first_clash(self, other: Throw) -> Clash? {
   var first: Clash? = none
   for hand in 0..min(@hands, other.hands) {
     beat = @visits(hand).first_meeting(other.visits(hand)) else continue
+    if @is_gone_on(beat) or other.is_gone_on(beat) { continue }
     if first is some(clash) and clash.beat <= beat { continue }
     first = Clash { beat, hand }
   }
