@@ -1,6 +1,6 @@
 // The rules of a performance, a whole beat at a time.
 import ./kit { Drum }
-import ./pattern { Pattern, Refusal, is_first_clash }
+import ./pattern { Pattern, Refusal, is_call, is_first_clash }
 import ./throws { HandCount, Height, Throw, highest, lowest, never_clash }
 
 pub const chorus_beats = 32
@@ -8,7 +8,10 @@ pub const bar_beats = 4
 
 // The show ends at this many refused throws, or if a chorus ends with this many balls unthrown.
 pub const max_drops = 3
-pub const max_waiting = 2
+pub const curtain_waiting = 2
+
+// No ball can be called back while this many are waiting.
+const max_waiting = 4
 
 // The next ball takes this long to reach the hand, so a double click throws only one.
 const reload_beats = 2
@@ -24,6 +27,8 @@ pub type Show {
   pub readonly next_chorus_on: Int = 1 + chorus_beats,
   pub readonly arms: HandCount = 2,
   pub readonly waiting: Int = 2,
+  // The ball that's on its way back. It's still in the pattern, and isn't waiting yet.
+  called: Int? = none,
   pub readonly ready_on: Int = 1,
   pub readonly drops: Int = 0,
   pub readonly applause: Int = 0,
@@ -34,6 +39,24 @@ pub type Show {
   // No ball is bound for a hand that the drummer hasn't got.
   claim every throw in @pattern.throws { throw.hands <= @arms }
   claim 0 <= @waiting <= max_waiting and 0 <= @drops <= max_drops
+  // Only the called ball has a last catch. That's still to come, and leaves a ball in the air.
+  claim every ball in 0..@pattern.throws.size {
+    @pattern.throws[ball].is_called() == (@called == ball)
+  }
+  claim if @called is some(ball) {
+    @pattern.throws.get(ball) is some(throw)
+      and throw.last_catch is some(last)
+      and @beat < last
+      and @pattern.throws.size >= 2
+      and @waiting < max_waiting
+  }
+  // The oldest ball comes first.
+  claim every later in 0..@pattern.throws.size {
+    every earlier in 0..later {
+      @pattern.throws[earlier].start < @pattern.throws[later].start
+    }
+  }
+  claim every throw in @pattern.throws { throw.start < @ready_on }
   claim (@drops == max_drops) == (@ending is some(:too_many_drops))
   claim @beat < @next_chorus_on <= @beat + chorus_beats
   // A chorus begins with a bar, even after one that was hurried.
@@ -54,8 +77,20 @@ pub fn Show.is_under_way(self) -> Bool {
 
 pub fn Show.has_ball_ready(self) -> Bool { @ending is none and @waiting > 0 and @beat >= @ready_on }
 
+// The ball that's on its way back.
+pub fn Show.returning(self) -> Throw? { @pattern.throws[try @called] }
+
+// How many balls will be waiting on a beat, apart from any that a new chorus brings, if none is
+// thrown or called before then.
+pub fn Show.waiting_on(self, beat: Int) -> Int {
+  is_back = @returning() is some(throw) and throw.last_catch is some(last) and last <= beat
+  if is_back { @waiting + 1 } else { @waiting }
+}
+
+pub fn Show.waiting_at_chorus_end(self) -> Int { @waiting_on(@next_chorus_on - 1) }
+
 // The show will end with this chorus unless a ball is thrown.
-pub fn Show.is_overloaded(self) -> Bool { @waiting == max_waiting }
+pub fn Show.is_overloaded(self) -> Bool { @waiting_at_chorus_end() >= curtain_waiting }
 
 // What would be thrown if the ball were let go now.
 pub fn Show.planned(self, aim: Aim) -> Throw {
@@ -97,9 +132,43 @@ pub fn Show.throw(edit self, aim: Aim) -> Outcome {
   :joined
 }
 
-// Moves on to the next beat, and applauds the strikes that fall on it.
+pub fn Show.can_call(self) -> Bool {
+  claim result
+    == (@ending is none
+      and not @pattern.throws.any(throw => throw.is_called())
+      and @pattern.throws.size > 1
+      and @waiting != 4)
+
+  @ending is none and @called is none and @pattern.throws.size > 1 and @waiting < max_waiting
+}
+
+// Has a ball come back at its next catch, if a call is allowed.
+pub fn Show.call(edit self, ball: Int) {
+  require 0 <= ball < @pattern.throws.size
+  claim if old @can_call() {
+    is_call(old @pattern.throws, @pattern.throws, ball, @beat)
+  } else {
+    identical(self, old self)
+  }
+
+  // It costs no drop, earns nothing, takes no time and doesn't hold up the next throw.
+  claim identical(self, Show { ..old self, pattern: @pattern, called: @called })
+
+  if not @can_call() { return }
+  @pattern.call(ball, @beat)
+  @called = ball
+}
+
+// Moves on to the next beat, takes in a called ball that's caught on it, and applauds its strikes.
 pub fn Show.tick(edit self) {
-  claim @pattern.throws == old @pattern.throws
+  // A ball leaves the pattern on the beat of its last catch, and no other ball changes.
+  spec earlier = old @pattern.throws
+  claim if old @called is some(ball) and earlier[ball].last_catch == @beat {
+    @pattern.throws == earlier[..ball] + earlier[ball + 1..]
+  } else {
+    @pattern.throws == earlier
+  }
+
   claim @beat == old @beat + (if @is_under_way() { 1 } else { 0 })
   claim @chorus == old @chorus + (if @beat == old @next_chorus_on { 1 } else { 0 })
   claim @next_chorus_on == old @next_chorus_on + (@chorus - old @chorus) * chorus_beats
@@ -113,8 +182,8 @@ pub fn Show.tick(edit self) {
   claim @drops == old @drops and @applause >= old @applause and @ready_on == old @ready_on
 
   // A player who keeps up is never stopped by the clock, and one who doesn't always is.
-  claim @ending == old @ending or (@waiting == max_waiting and @beat + 1 == @next_chorus_on)
-  claim if old (@is_under_way() and @waiting == max_waiting and @beat + 1 == @next_chorus_on) {
+  claim @ending == old @ending or (@waiting >= curtain_waiting and @beat + 1 == @next_chorus_on)
+  claim if old (@is_under_way() and @waiting >= curtain_waiting and @beat + 1 == @next_chorus_on) {
     @ending is some(:too_many_waiting)
   }
 
@@ -141,6 +210,12 @@ pub fn Show.tick(edit self) {
   }
 
   @beat += 1
+  if @called is some(ball) and @pattern.throws[ball].last_catch == @beat {
+    @pattern.remove(ball)
+    @called = none
+    @waiting += 1
+  }
+
   @applause += @pattern.strikes(@beat).size * @pattern.variety()
 }
 
@@ -155,15 +230,16 @@ pub fn Show.hurry(edit self) {
   @next_chorus_on = @beat + 1 + (@next_chorus_on - @beat - 1) % bar_beats
 }
 
-// Whether a throw on a beat of this chorus or the next would join, if nothing is thrown before
-// then. The claims of `throw` and `tick` hold this definition to what really happens.
+// Whether a throw on a beat of this chorus or the next would join, if nothing is thrown or called
+// before then. The claims of `throw` and `tick` hold this definition to what really happens.
 pub spec fn Show.fits(self, aim: Aim, beat: Int) -> Bool {
   added = if beat < @next_chorus_on { 0 } else { 1 }
   hands = HandCount.of(@arms + added) else return false
   throw = Throw { start: beat, height: aim.height, drum: aim.drum, hands }
   @ending is none
     and beat >= @ready_on
-    and 1 <= @waiting + added <= max_waiting
+    and @waiting_on(beat) + added >= 1
+    and (added == 0 or @waiting_at_chorus_end() < curtain_waiting)
     and every other in @pattern.throws { never_clash(throw, other) }
 }
 
@@ -173,20 +249,21 @@ pub fn Show.is_open(self, height: Height, beat: Int) -> Bool {
 
   if @ending is not none or beat < @ready_on { return false }
   is_this_chorus = beat < @next_chorus_on
-  has_ball = if is_this_chorus { @waiting > 0 } else { @waiting < max_waiting }
+  has_ball = if is_this_chorus { @waiting_on(beat) > 0 } else { not @is_overloaded() }
   hands = if is_this_chorus { @arms } else { @arms + 1 }
 
   // The drum makes no difference to the catches.
   has_ball and @pattern.has_room_for(Throw { start: beat, height, drum: :kick, hands })
 }
 
-// Whether a ball is waiting that can't be thrown at any height in what's left of this chorus.
+// Whether a ball is waiting, or will be back, that can't be thrown at any height in what's left of
+// this chorus.
 pub fn Show.is_stuck(self) -> Bool {
   spec has_chance = any beat in @beat..@next_chorus_on {
     any aim: Aim { @fits(aim, beat) }
   }
 
-  claim result == (@waiting > 0 and not has_chance)
+  claim result == (@waiting_at_chorus_end() > 0 and not has_chance)
 
   for beat in @beat..@next_chorus_on {
     for height in lowest..=highest {
@@ -194,7 +271,7 @@ pub fn Show.is_stuck(self) -> Bool {
     }
   }
 
-  @waiting > 0
+  @waiting_at_chorus_end() > 0
 }
 
 // The beats in a minute, for a drummer with this many arms.

@@ -98,3 +98,73 @@ test "a beat is shown as open just when a throw on it would join" (moves: List<(
 }
 
 expect [tempo(2), tempo(3), tempo(17), tempo(30)] == [150, 158, 270, 270]
+
+// Plays on to a beat, and gives the beats on which this drum sounded.
+fn Show.listen_to(edit self, beat: Int, drum: Drum) -> List<Int> {
+  var beats = List<Int>()
+  for _ in @beat..beat {
+    @tick()
+    if @pattern.strikes(@beat).any(strike => strike.drum == drum) { beats.push(@beat) }
+  }
+
+  beats
+}
+
+fn Show.call_on(edit self, beat: Int, drum: Drum) {
+  @play_to(beat)
+  @call(@pattern.throws.find_where(throw => throw.drum == drum) else panic("it's in the air"))
+}
+
+test "a called ball sounds once more, and is waiting from its next catch" {
+  var show = opening()
+  show.call_on(6, :kick)
+  expect show.returning()?.catcher(9) == 1
+  expect show.listen_to(8, :kick) == [8] and (show.pattern.variety(), show.waiting) == (2, 0)
+  show.play_to(9)
+  expect (show.pattern.variety(), show.waiting) == (1, 1)
+  expect show.listen_to(13, :kick).is_empty() and show.applause == 10
+  expect show.throw(Aim { drum: :snare, height: 6 }) is :joined
+  expect show.listen_to(24, :snare) == [18, 24]
+}
+
+test "no ball can be called while another is on its way back, or when it's alone" {
+  (called_on, heard, back_on) = each((8, List<Int>(), 9), (9, [12], 13))
+  var show = opening()
+  show.call_on(called_on, :kick)
+  show.call_on(called_on, :hat)
+  expect show.listen_to(back_on - 1, :kick) == heard and show.waiting == 0
+  show.call_on(back_on, :hat)
+  expect show.waiting == 1 and show.returning() is none and not show.can_call()
+}
+
+test "a called ball's last catch refuses a throw, and its later ones don't" {
+  snare = Aim { drum: :snare, height: 6 }
+  var show = opening()
+  show.play_to(33)
+  var uncalled = copy show
+  show.call_on(33, :kick)
+  expect show.throw(Aim { ..snare, height: 4 })
+    == :refused(Refusal { beat: 37, hand: 0, ball: 0, drum: :kick })
+  expect show.is_open(6, 35)
+  show.play_to(35)
+  expect show.throw(snare) is :joined and show.returning() is not none
+
+  uncalled.play_to(35)
+  expect uncalled.throw(snare) == :refused(Refusal { beat: 65, hand: 1, ball: 0, drum: :kick })
+}
+
+test "a ball that's back on a chorus's last beat can end the show" {
+  var show = opening()
+  show.call_on(62, :hat)
+  expect show.is_overloaded()
+  show.play_to(65)
+  expect (show.ending, show.beat, show.waiting, show.applause) == (:too_many_waiting, 64, 2, 90)
+}
+
+test "a ball that's back on a chorus's first beat doesn't end the one before" {
+  var show = opening()
+  show.call_on(62, :kick)
+  expect not show.is_overloaded()
+  show.play_to(65)
+  expect show.ending is none and (show.chorus, show.waiting, show.applause) == (3, 3, 92)
+}
