@@ -1,0 +1,57 @@
+// Which ball to call back when nothing fits and the show is about to end.
+import ./show { Aim, Show, curtain_waiting }
+import ./throws { Height, Throw, highest, lowest }
+
+// A place for a light.
+data Spot { beat: Int, height: Height }
+
+// The ball whose call would leave the most lights in this chorus, and the oldest on a tie.
+pub fn best_call(show: Show) -> Int? {
+  claim (result is not none) == (show.waiting >= 2 and show.is_stuck() and show.can_call())
+  claim if result is some(best) {
+    0 <= best < show.pattern.throws.size and every ball in 0..show.pattern.throws.size {
+      lights_after_call(show, ball) <= lights_after_call(show, best)
+        and (ball >= best or lights_after_call(show, ball) < lights_after_call(show, best))
+    }
+  }
+
+  if show.waiting < curtain_waiting or not show.can_call() or not show.is_stuck() { return none }
+
+  // Trying every call on every spot would hold up a long show for several frames on each beat.
+  var lights = List.filled(show.pattern.throws.size, 0)
+  for spot in spots_left(show) {
+    if call_that_lights(show, spot) is some(ball) { lights[ball] += 1 }
+  }
+
+  var best = 0
+  for ball in 1..lights.size {
+    if lights[ball] > lights[best] { best = ball }
+  }
+
+  best
+}
+
+spec fn lights_after_call(show: Show, ball: Int) -> Int {
+  spots_left(show).count(spot => is_lit_by_call(show, ball, spot))
+}
+
+// Every height, on every beat that's left of the chorus.
+fn spots_left(show: Show) -> List<Spot> {
+  heights = highest - lowest + 1
+  List.filled_by((show.next_chorus_on - show.beat) * heights, place => Spot {
+    beat: show.beat + place / heights,
+    height: lowest + place % heights,
+  })
+}
+
+// Only the first ball that's in a throw's way is worth trying, since no other call would move it.
+fn call_that_lights(show: Show, spot: Spot) -> Int? {
+  throw = Throw { ..show.planned(Aim { drum: :kick, height: spot.height }), start: spot.beat }
+  ball = try show.pattern.throws.find_where(other => throw.clashes_with(other))
+  if is_lit_by_call(show, ball, spot) { ball } else { none }
+}
+
+fn is_lit_by_call(take show: Show, ball: Int, spot: Spot) -> Bool {
+  show.call(ball)
+  show.is_open(spot.height, spot.beat)
+}
