@@ -125,7 +125,7 @@ pub fn start() {
 }
 
 pub fn play_encore() {
-  @lobby = Bill { pattern: @performance.pattern, source: :encore }
+  @lobby = Bill { pattern: @performance.lasting_pattern(), source: :encore }
   @is_in_lobby = true
   @attempt = none
   set_listening(true)

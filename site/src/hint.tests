@@ -1,4 +1,5 @@
 import ./kit { Drum }
+import ./link
 import ./long_show { long_show }
 
 fn play_to(edit show: Show, beat: Int) {
@@ -54,6 +55,7 @@ test "the hint saves a show, which ends a chorus later with four waiting" {
   expect show.waiting == 4 and not show.can_call()
   play_to(edit show, 200)
   expect (show.beat, show.applause, show.waiting) == (160, 239, 4)
+  expect link.encode(show.lasting_pattern()) == "conga.6.5.98_bell.6.5.100"
 }
 
 test "with 68 balls, the hint is the oldest of the best calls, even when none leaves a light" {

@@ -92,5 +92,5 @@ pub proof fn reads_back(pattern: Pattern) {
 
 pub proof fn a_show_has_a_link(show: Show) {
   require show.arms <= 128 and not show.pattern.throws.is_empty()
-  claim has_link(show.pattern)
+  claim has_link(show.lasting_pattern())
 }

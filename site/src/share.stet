@@ -9,7 +9,8 @@ import ./link
 action copy_link() {
   skip if running
 
-  text = link.encode(game.pattern) else {
+  pattern = if game.is_in_lobby { game.lobby.pattern } else { game.performance.lasting_pattern() }
+  text = link.encode(pattern) else {
     toasts.show("This pattern is too large for a link.")
     return
   }

@@ -80,6 +80,15 @@ pub fn Show.has_ball_ready(self) -> Bool { @ending is none and @waiting > 0 and 
 // The ball that's on its way back.
 pub fn Show.returning(self) -> Throw? { @pattern.throws[try @called] }
 
+// What an encore or a link plays, which leaves out a ball that's on its way back.
+pub fn Show.lasting_pattern(self) -> Pattern {
+  claim result.throws == @pattern.throws.filter(throw => not throw.is_called())
+
+  var pattern = copy @pattern
+  if @called is some(ball) { pattern.remove(ball) }
+  pattern
+}
+
 // How many balls will be waiting on a beat, apart from any that a new chorus brings, if none is
 // thrown or called before then.
 pub fn Show.waiting_on(self, beat: Int) -> Int {

@@ -1,3 +1,5 @@
+import ./link
+
 const kick = Aim { drum: :kick, height: 4 }
 const hat = Aim { drum: :hat, height: 2 }
 
@@ -167,4 +169,17 @@ test "a ball that's back on a chorus's first beat doesn't end the one before" {
   expect not show.is_overloaded()
   show.play_to(65)
   expect show.ending is none and (show.chorus, show.waiting, show.applause) == (3, 3, 92)
+}
+
+test "a link leaves out a ball that was on its way back when the show ended" {
+  var show = opening()
+  for beat in [33, 35] {
+    show.play_to(beat)
+    expect show.throw(Aim { drum: :snare, height: 3 }) is :refused(_)
+  }
+
+  show.call_on(37, :kick)
+  expect show.throw(Aim { drum: :snare, height: 2 })
+    == :refused(Refusal { beat: 41, hand: 1, ball: 0, drum: :kick })
+  expect show.ending == :too_many_drops and link.encode(show.lasting_pattern()) == "hat.2.2.4"
 }
