@@ -38,7 +38,10 @@ button.primary:hover { background: #ffdb85 }
 
 .theater {
   display: grid;
-  grid-template: "stage panel" minmax(0, 1fr) "prompter panel" auto / minmax(0, 1fr) 20rem;
+  grid-template:
+    "stage panel" minmax(0, 1fr)
+    "stage roster" auto
+    "prompter roster" 4.5rem / minmax(0, 1fr) 20rem;
   height: 100dvh;
 }
 
@@ -62,9 +65,12 @@ button.primary:hover { background: #ffdb85 }
   pointer-events: none;
 }
 
+/* With no list of balls, the panel takes its place. */
+.theater:not(:has(.roster)) > aside { grid-row-end: roster }
+
 /* The words under a small stage need the window's whole width. */
 @media (max-width: 75rem) {
-  .theater { grid-template-areas: "stage panel" "prompter prompter" }
+  .theater { grid-template-areas: "stage panel" "stage roster" "prompter prompter" }
 }
 
 @media (orientation: portrait) {
@@ -72,7 +78,8 @@ button.primary:hover { background: #ffdb85 }
     grid-template:
       "title" auto
       "figures" auto
-      "stage" max(20rem, min(100vw * 760 / 620, 100svh - 13.5rem))
+      "stage" max(20rem, min(100vw * 760 / 620, 100svh - 16.75rem))
+      "roster" auto
       "prompter" auto
       "ladder" auto / minmax(0, 1fr);
     height: auto;

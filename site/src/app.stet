@@ -6,6 +6,7 @@ import ./game
 import ./keys
 import ./panel { Panel }
 import ./prompter { Prompter }
+import ./roster { Roster }
 import ./sound_track
 import ./speaker { Speaker, WebSpeaker }
 import ./stage { Stage }
@@ -24,6 +25,7 @@ view Page() {
       if game.is_paused { <Intermission/> }
       if game.is_over and game.performance.ending is some(ending) { <Finale ending={ending}/> }
     </div>
+    if game.is_playing { <Roster/> }
     <Prompter/>
     <toasts.ToastList/>
     <tooltips.Tooltips/>

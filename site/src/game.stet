@@ -41,6 +41,7 @@ pub live arms = if @is_in_lobby { @lobby.pattern.hands_needed() } else { @perfor
 pub live is_playing = not @is_in_lobby and @performance.ending is none
 pub live takes_throws = @is_playing and not @is_paused
 pub live can_pause = @takes_throws and @performance.is_under_way()
+pub live can_call = @takes_throws and @performance.can_call()
 live is_audible = not @is_muted and (@is_listening or not @is_in_lobby)
 
 // The last beat is played out before the drummer lets everything fall.
@@ -52,9 +53,10 @@ pub live spilled_at: F64? = if @is_in_lobby or @is_playing {
 
 pub live is_over = @spilled_at is some(moment) and @now >= moment + spill_beats
 
-// Hurrying is never offered when it would end the show.
+// Hurrying is never offered when it would end the show, or while a ball is on its way back.
 pub live can_hurry = @takes_throws
   and not @performance.is_overloaded()
+  and @performance.returning() is none
   and @performance.next_chorus_on - @performance.beat > bar_beats
 
 pub fn scene_in(layout: Layout) -> Scene {
@@ -156,6 +158,14 @@ pub fn take_aim(aim: Aim) { @aim = aim }
 pub fn hurry() {
   if not @can_hurry { return }
   @performance.hurry()
+  Window.focus("stage")
+}
+
+// A ball is named by its throw, since its place in the pattern may have changed since it was drawn.
+pub fn call(throw: Throw) {
+  if not @can_call { return }
+  ball = @performance.pattern.throws.find(throw) else return
+  @performance.call(ball)
   Window.focus("stage")
 }
 

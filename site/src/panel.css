@@ -32,6 +32,13 @@ dd { margin: 0; font-size: 1.25rem; font-weight: 700; font-variant-numeric: tabu
   .applause dd, .rate dd, dd { font-size: 1.1rem }
 }
 
+/* On a phone that's on its side, the figures have to fit above the list of balls. */
+@media (orientation: landscape) and (max-height: 22rem) {
+  aside { gap: 0.1rem; padding-block: 0.1rem }
+  dl { gap: 0.2rem 0 }
+  dt { line-height: 1.2 }
+}
+
 @media (orientation: portrait) {
   aside { display: contents }
   header { grid-area: title; padding: 0.3rem 0.3rem 0.3rem 0.75rem }

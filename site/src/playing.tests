@@ -44,6 +44,13 @@ pub fn wait_for_beat(tab: BrowserTab, beat: Int) {
   panic("beat {beat} never came")
 }
 
+// The kick is caught on beats 5, 9, 13…, and the hi-hat on 6, 8, 10….
+pub fn throw_kick_and_hat(tab: BrowserTab) {
+  throw(tab, :kick, 4)
+  wait_for_beat(tab, 4)
+  throw(tab, :hat, 2)
+}
+
 // Throws a kick on beat 1, and then three balls that can't fit. The kick is struck on 4 and 8.
 pub fn drop_three(tab: BrowserTab) {
   throw(tab, :kick, 4)

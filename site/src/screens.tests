@@ -1,7 +1,9 @@
 // The page in windows of other sizes.
 import test_tabs { BoundingBox, BrowserTab, css, open_blank_tab, wait }
 import ./app
-import ./playing { SilentSpeaker, drop_three, news, start_show, throw, wait_for_beat }
+import ./playing {
+  SilentSpeaker, drop_three, follow_the_lights, news, start_show, throw, wait_for_beat,
+}
 import ./speaker { Speaker }
 
 with test_tabs, Speaker = SilentSpeaker {}
@@ -101,6 +103,7 @@ test "the figures are in view in every window" {
     tab.resize(width, height)
     figures = tab.bounding_box(css("aside dl"))
     expect figures.y + figures.height <= tab.bounding_box(css(".prompter")).y
+    expect figures.y + figures.height <= tab.bounding_box(css(".roster")).y
   }
 }
 
@@ -126,4 +129,29 @@ test "every button can be reached in every window" {
   reach_in_every_window(tab, ["Got it"])
   tab.click("Got it")
   reach_in_every_window(tab, ["Carry on", "Start over"])
+}
+
+fn expect_in_window(tab: BrowserTab, target: Str, width: Int, height: Int) {
+  box = tab.bounding_box(target)
+  expect 0.0 <= box.x and box.x + box.width <= F64(width) + 0.5
+  expect 0.0 <= box.y and box.y + box.height <= F64(height) + 0.5
+}
+
+test "a long list of balls can be reached in every window, with the stage in view" {
+  set_time_limit(5m)
+  tab = start_show_on(true)
+  follow_the_lights(tab, 8)
+  throw_count = tab.count(css(".roster li"))
+  expect throw_count >= 7
+  for (width, height) in windows {
+    tab.resize(width, height)
+    for place in [1, throw_count] {
+      ball = css(".roster li:nth-child({place}) button")
+      tab.hover(ball)
+      expect_in_window(tab, ball, width, height)
+      expect_in_window(tab, css("#stage"), width, height)
+    }
+
+    expect not tab.overflows_horizontally(css("html"))
+  }
 }

@@ -1,0 +1,145 @@
+// Calling a ball back, on the page.
+import test_tabs { BrowserTab, css, wait }
+import ./app
+import ./playing {
+  SilentSpeaker, aim, figures, news, start_show, throw, throw_kick_and_hat, wait_for_beat,
+}
+import ./speaker { Speaker }
+
+with test_tabs, Speaker = SilentSpeaker {}
+
+const kick = "Call back the kick at height 4"
+const hat = "Call back the hi-hat at height 2"
+
+fn opening_to(beat: Int) -> BrowserTab {
+  tab = start_show()
+  throw_kick_and_hat(tab)
+  wait_for_beat(tab, beat)
+  tab
+}
+
+fn listed(tab: BrowserTab) -> List<Text> { tab.texts(css(".roster li")) }
+
+fn called(tab: BrowserTab) -> List<Text> { tab.texts(css(".roster .called")) }
+
+fn is_offered(tab: BrowserTab, ball: Str) -> Bool { tab.attribute(ball, "aria-disabled") != "true" }
+
+test "a called ball is heard once more, and can then be thrown at another drum" {
+  tab = opening_to(6)
+  expect listed(tab) == ["Kick 4", "Hi-hat 2"]
+  tab.click(kick)
+  wait_for_beat(tab, 8)
+  expect figures(tab).has("Per strike +2") and tab.count(css(".waiting")) == 0
+  expect tab.texts(css(".line"))[2] == "4"
+  wait_for_beat(tab, 9)
+  expect figures(tab).has("Per strike +1") and tab.count(css(".waiting")) == 1
+  expect tab.texts(css(".line"))[2] == "4★" and listed(tab) == ["Hi-hat 2"]
+  wait_for_beat(tab, 13)
+  expect figures(tab).has("Applause 10")
+  throw(tab, :snare, 6)
+  expect listed(tab) == ["Hi-hat 2", "Snare 6"]
+  wait_for_beat(tab, 25)
+
+  // A beat lasts 400 ms, and the first strike is on beat 4.
+  first = Speaker.play.calls[0].args.at
+  heard = Speaker.play.calls
+    .filter(call => call.args.strike.drum != :hat)
+    .map(
+      call => "{call.args.strike.drum.name} {(4.0 + (call.args.at - first) / 400.0).to_fixed(1)}"
+    )
+  expect heard == ["kick 4.0", "kick 8.0", "snare 18.0", "snare 24.0"]
+}
+
+test "no ball can be called during a pause, while one is on its way back, or when it's alone" {
+  tab = opening_to(9)
+  tab.press("p")
+  for ball in [kick, hat] {
+    expect not is_offered(tab, ball)
+    tab.fire_event(ball, "click")
+  }
+
+  tab.press("p")
+  expect called(tab).is_empty() and is_offered(tab, hat) and tab.is_enabled("Next chorus")
+  tab.click(kick)
+  tab.press("n")
+  for beat in [9, 12, 13] {
+    wait_for_beat(tab, beat)
+    expect not is_offered(tab, hat)
+    tab.fire_event(hat, "click")
+    expect called(tab) == if beat < 13 { ["Kick 4"] } else { List<Text>() }
+  }
+
+  expect figures(tab).has("Chorus 1") and tab.is_enabled("Next chorus")
+}
+
+type Means = mouse | double_click | finger | enter | space
+
+test "a call by any means throws nothing, and the space bar then throws at once" {
+  set_time_limit(120s)
+  tab = start_show()
+  throw_kick_and_hat(tab)
+  tab.press("n")
+  wait_for_beat(tab, 7)
+  aim(tab, :snare, 4)
+  match each(Means.mouse, Means.double_click, Means.finger, Means.enter, Means.space) {
+    :mouse => tab.click(kick)
+    :double_click => tab.double_click(kick)
+    :finger => tab.tap(kick)
+    :enter => {
+      tab.press("tab")
+      tab.press("enter")
+    }
+    :space => {
+      tab.press("tab")
+      tab.press("space")
+    }
+  }
+
+  expect called(tab) == ["Kick 4"] and listed(tab).size == 2 and figures(tab).has("Drops 0 of 3")
+  tab.press("space")
+  expect news(tab) == "Snare joins in, every 4 beats."
+}
+
+test "the space bar throws again after the keyboard leaves the list" {
+  tab = opening_to(4)
+  tab.press("n")
+  wait_for_beat(tab, 7)
+  aim(tab, :snare, 4)
+  tab.press("tab")
+  expect tab.is_focused(kick)
+  tab.press(each("escape", "right"))
+  tab.press("space")
+  expect listed(tab).size == 3 and called(tab).is_empty()
+}
+
+test "a refusal still names a ball that has since come back" {
+  tab = opening_to(33)
+  tab.click(kick)
+  throw(tab, :snare, 4)
+  for beat in [33, 40] {
+    wait_for_beat(tab, beat)
+    expect news(tab) == "Refused! On beat 37, hand 1 already catches a kick ball."
+  }
+}
+
+test "the encore and the link leave out a ball that was on its way back" {
+  tab = opening_to(33)
+  throw(tab, :snare, 3)
+  wait_for_beat(tab, 35)
+  throw(tab, :snare, 3)
+  wait_for_beat(tab, 37)
+  tab.click(kick)
+  throw(tab, :snare, 2)
+  wait(3s)
+  expect tab.texts(css(".prompter p"))
+    == ["Refused! On beat 41, hand 2 already catches a kick ball.", "The show is over."]
+  tab.click("Copy link")
+  expect tab.copied()?.cut('?').1 == "pattern=hat.2.2.4"
+
+  earlier = Speaker.play.calls.size
+  tab.click("Encore")
+  wait(4s)
+  expect Speaker.play.calls[earlier..].map(call => call.args.strike.drum.name).join(" ")
+    == "hat hat hat hat hat"
+  expect tab.count(css(".juggled")) == 1
+}

@@ -1,0 +1,41 @@
+// The list of the balls in the air, from which one can be called back.
+import ./game
+import ./throws { Throw }
+
+pub view Roster() {
+  <div class="roster">
+    <h2 id="roster-title">"Call a ball back"</h2>
+    if game.pattern.throws.is_empty() { <p>"The balls that you throw will be listed here."</p> }
+    <ol aria-labelledby="roster-title">
+      for throw in game.pattern.throws key throw.start { <li><Entry throw={throw}/></li> }
+    </ol>
+  </div>
+}
+
+// This isn't `disabled` when there's no calling, so that the keyboard can still reach it.
+view Entry(throw: Throw) {
+  <button
+    class="plain tone-{throw.drum.name}"
+    class.called={throw.is_called()}
+    aria-label="Call back {name_of(throw)}"
+    aria-disabled={not game.can_call}
+    // By the second click of a double click, another ball may have taken this one's place.
+    on.click={if event.click_count < 2 { game.call(throw) }}
+    // The space bar throws, unless the keyboard has reached a ball.
+    on.mousedown={event.prevent_default()}
+    on.keydown={press(event)}
+  >
+    "{throw.drum.label} "<b>"{throw.height}"</b>
+  </button>
+}
+
+fn press(event: KeyEvent) {
+  if event.key == " " and not event.repeat { event.stop_propagation() }
+
+  // Someone who aims again is about to throw.
+  if event.key.starts_with("Arrow") or event.key == "Escape" { Window.focus("stage") }
+}
+
+fn name_of(throw: Throw) -> Text {
+  "the {throw.drum.label.lower_ascii()} at height {throw.height}"
+}
