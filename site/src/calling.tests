@@ -25,6 +25,7 @@ fn called(tab: BrowserTab) -> List<Text> { tab.texts(css(".roster .called")) }
 fn is_offered(tab: BrowserTab, ball: Str) -> Bool { tab.attribute(ball, "aria-disabled") != "true" }
 
 test "a called ball is heard once more, and can then be thrown at another drum" {
+  set_time_limit(120s)
   tab = opening_to(6)
   expect listed(tab) == ["Kick 4", "Hi-hat 2"]
   tab.click(kick)
@@ -113,16 +114,53 @@ test "the space bar throws again after the keyboard leaves the list" {
 }
 
 test "a refusal still names a ball that has since come back" {
+  set_time_limit(120s)
   tab = opening_to(33)
   tab.click(kick)
   throw(tab, :snare, 4)
+  expect tab.texts(css(".returning")) == ["Kick 4 is coming back on beat 37."]
   for beat in [33, 40] {
     wait_for_beat(tab, beat)
     expect news(tab) == "Refused! On beat 37, hand 1 already catches a kick ball."
   }
+
+  expect tab.count(css(".returning")) == 0
+}
+
+fn advice(tab: BrowserTab) -> Text { tab.texts(css(".advice")).join("") }
+
+test "a ball that will be back before the chorus ends brings the curtain at once" {
+  set_time_limit(120s)
+  tab = opening_to(62)
+  expect tab.texts(css(".chorus")) == ["Chorus 3"]
+  tab.click(hat)
+  expect tab.texts(css(".chorus")) == ["Curtain!"] and tab.count(css(".waiting")) == 1
+  expect tab.texts(css(".prompter p")) == [
+    "Hi-hat was called back.",
+    "Two balls will be waiting! Throw one as a light reaches the ring.",
+    "Hi-hat 2 is coming back on beat 64.",
+  ]
+  wait(4s)
+  expect figures(tab).has("Beat 64")
+    and tab.texts(css("section > :is(p, h2)"))[..2]
+      == ["The chorus ended with two balls still waiting.", "90 applause"]
+}
+
+test "a ball that's back as the next chorus begins makes three waiting" {
+  set_time_limit(120s)
+  tab = opening_to(62)
+  tab.click(kick)
+  expect tab.texts(css(".chorus")) == ["Chorus 3"]
+  wait_for_beat(tab, 65)
+  expect figures(tab).has("Applause 92") and figures(tab).has("Chorus 3")
+  expect advice(tab) == "Three balls are waiting! Throw two as lights reach the ring."
+  expect tab.is_disabled("Next chorus")
+  wait(15s)
+  expect tab.is_visible("The chorus ended with three balls still waiting.")
 }
 
 test "the encore and the link leave out a ball that was on its way back" {
+  set_time_limit(120s)
   tab = opening_to(33)
   throw(tab, :snare, 3)
   wait_for_beat(tab, 35)

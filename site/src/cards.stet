@@ -3,17 +3,20 @@ import icons { Icon }
 import ./game
 import ./share { ShareButton }
 import ./show { Ending }
+import ./words { spelled }
 
-table reason(ending: Ending) -> Str {
-  :too_many_drops   => "Three drops, and down it all came."
-  :too_many_waiting => "The chorus ended with two balls still waiting."
+fn reason(ending: Ending, waiting: Int) -> Text {
+  match ending {
+    :too_many_drops => "Three drops, and down it all came."
+    :too_many_waiting => "The chorus ended with {spelled(waiting)} balls still waiting."
+  }
 }
 
 pub view Finale(ending: Ending) {
   show = game.performance
 
   <section aria-label="The end of the show">
-    <p>{reason(ending)}</p>
+    <p>{reason(ending, show.waiting)}</p>
     <h2>"{show.applause.with_commas()} applause"</h2>
     <p class="tally">
       "{show.chorus.with_noun("chorus", "choruses")}, {show.arms} arms and "

@@ -15,7 +15,9 @@ p { margin: 0 }
 .news { font-size: 1.05rem; font-weight: 700 }
 .refused { color: var(--alarm) }
 .advice { color: var(--faded) }
-button { flex: none }
+.corner { flex: none }
+.returning { width: 9.5em }
+.returning b { color: var(--tone) }
 
 @media (orientation: portrait), (max-width: 55rem), (max-height: 30rem) {
   .prompter { gap: 0.5rem; padding: 0.5rem 0.75rem; font-size: 0.85rem }

@@ -1,6 +1,7 @@
 // The strip under the stage, which says what's just happened and what to do next.
 import ./game { Attempt }
-import ./show { Show }
+import ./show { Show, curtain_waiting }
+import ./words { capitalized, spelled }
 
 pub view Prompter() {
   <div class="prompter">
@@ -21,7 +22,18 @@ pub view Prompter() {
         <p class="advice">{advice(game.performance)}</p>
       }
     </div>
-    if game.is_playing {
+    if game.is_playing { <Corner/> }
+  </div>
+}
+
+// There's no hurrying while a ball is on its way back, so that takes the button's place.
+view Corner() {
+  <div class="corner" aria-live="polite">
+    if game.performance.returning() is some(throw) and throw.last_catch is some(beat) {
+      <p class="returning tone-{throw.drum.name}">
+        <b>"{throw.drum.label} {throw.height}"</b>" is coming back on beat {beat}."
+      </p>
+    } else {
       <button disabled={not game.can_hurry} on.click={game.hurry()}>"Next chorus"</button>
     }
   </div>
@@ -35,17 +47,25 @@ fn news(attempt: Attempt, show: Show) -> Text {
 
   if show.ending is not none { return "The curtain falls." }
   throw = attempt.throw
+  if not show.pattern.throws.has(throw) { return "{throw.drum.label} was called back." }
   "{throw.drum.label} joins in, every {throw.height} beats."
 }
 
 fn advice(show: Show) -> Text {
   if show.ending is not none { return "The show is over." }
   if not show.is_under_way() { return "The higher you throw, the more beats it takes." }
-  match (show.waiting, show.is_stuck()) {
+  match (show.waiting_at_chorus_end(), show.is_stuck()) {
     (0, _) => "The next chorus brings another arm and another ball."
     (1, false) => "Throw as a light reaches the ring. A height with a ★ earns more applause."
     (1, true) => "Nothing fits in this chorus. Hold the ball, and another arm may make room."
-    (_, false) => "Two balls are waiting! Throw one as a light reaches the ring."
-    (_, true) => "Two balls are waiting, and nothing fits. This is the finale!"
+    (2, false) => "{backlog(show)}! Throw one as a light reaches the ring."
+    (balls, false) => "{backlog(show)}! Throw {spelled(balls - 1)} as lights reach the ring."
+    (_, true) => "{backlog(show)}, and nothing fits. This is the finale!"
   }
+}
+
+// A ball on its way back isn't waiting yet, though it may be the one that overloads the chorus.
+fn backlog(show: Show) -> Text {
+  if show.waiting < curtain_waiting { return "Two balls will be waiting" }
+  "{capitalized(spelled(show.waiting))} balls are waiting"
 }

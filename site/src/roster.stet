@@ -1,6 +1,7 @@
 // The list of the balls in the air, from which one can be called back.
 import ./game
 import ./throws { Throw }
+import ./words { name_of }
 
 pub view Roster() {
   <div class="roster">
@@ -34,8 +35,4 @@ fn press(event: KeyEvent) {
 
   // Someone who aims again is about to throw.
   if event.key.starts_with("Arrow") or event.key == "Escape" { Window.focus("stage") }
-}
-
-fn name_of(throw: Throw) -> Text {
-  "the {throw.drum.label.lower_ascii()} at height {throw.height}"
 }
