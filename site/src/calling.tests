@@ -181,3 +181,49 @@ test "the encore and the link leave out a ball that was on its way back" {
     == "hat hat hat hat hat"
   expect tab.count(css(".juggled")) == 1
 }
+
+fn marked(tab: BrowserTab) -> List<Text> { tab.texts(css(".roster .marked")) }
+
+test "the marked ball saves a show, which ends later with four waiting" {
+  set_time_limit(5m)
+  tab = opening_to(35)
+  throw(tab, :snare, 4)
+  tab.press("b")
+  expect called(tab).is_empty()
+  wait_for_beat(tab, 97)
+  expect marked(tab) == ["Hi-hat 2 B"]
+  expect advice(tab) == "Two balls are waiting, and nothing fits. Call back the hi-hat at height 2."
+
+  tab.press("p")
+  tab.press("b")
+  expect marked(tab).is_empty() and called(tab).is_empty() and not tab.is_visible("Call it back")
+  expect advice(tab) == "Two balls are waiting, and nothing fits. Carry on, and call one back."
+  tab.press("p")
+  if each(false, true) { tab.click("Call it back") } else { tab.press("b") }
+  expect called(tab) == ["Hi-hat 2"] and marked(tab).is_empty()
+
+  wait_for_beat(tab, 98)
+  expect advice(tab).starts_with("Three balls are waiting!")
+  throw(tab, :conga, 6)
+  wait_for_beat(tab, 100)
+  throw(tab, :bell, 6)
+  wait_for_beat(tab, 129)
+  expect figures(tab)[..3] == ["Applause 222", "Per strike +2", "Chorus 5"]
+  expect tab.count(css(".waiting")) == 2 and marked(tab).is_empty()
+
+  tab.click(kick)
+  wait_for_beat(tab, 133)
+  tab.click("Call back the snare at height 4")
+  wait_for_beat(tab, 135)
+  expect listed(tab) == ["Conga 6", "Bell 6"]
+  for drum in ["conga", "bell"] {
+    expect not is_offered(tab, "Call back the {drum} at height 6")
+  }
+
+  wait(12s)
+  expect figures(tab).has("Beat 160")
+    and tab.texts(css("section > :is(p, h2)"))[..2]
+      == ["The chorus ended with four balls still waiting.", "239 applause"]
+  tab.click("Copy link")
+  expect tab.copied()?.cut('?').1 == "pattern=conga.6.5.98_bell.6.5.100"
+}

@@ -2,6 +2,7 @@
 import router
 import storage
 import ./bill { Bill, opening_bill }
+import ./hint { best_call }
 import ./layout { Layout }
 import ./pattern { Refusal }
 import ./scene { Scene, whole }
@@ -58,6 +59,13 @@ pub live can_hurry = @takes_throws
   and not @performance.is_overloaded()
   and @performance.returning() is none
   and @performance.next_chorus_on - @performance.beat > bar_beats
+
+// The ball that the hint advises calling.
+pub live marked: Throw? = if @can_call and best_call(@performance) is some(ball) {
+  @performance.pattern.throws[ball]
+} else {
+  none
+}
 
 pub fn scene_in(layout: Layout) -> Scene {
   Scene { layout, pattern: @pattern, arms: @grown_arms, now: @now, spilled_at: @spilled_at }
@@ -167,6 +175,10 @@ pub fn call(throw: Throw) {
   ball = @performance.pattern.throws.find(throw) else return
   @performance.call(ball)
   Window.focus("stage")
+}
+
+pub fn call_marked() {
+  if @marked is some(throw) { call(throw) }
 }
 
 pub fn let_go() {

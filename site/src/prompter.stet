@@ -1,7 +1,8 @@
 // The strip under the stage, which says what's just happened and what to do next.
 import ./game { Attempt }
 import ./show { Show, curtain_waiting }
-import ./words { capitalized, spelled }
+import ./throws { Throw }
+import ./words { capitalized, name_of, spelled }
 
 pub view Prompter() {
   <div class="prompter">
@@ -19,20 +20,29 @@ pub view Prompter() {
             "Point above a drum, and click to throw. On a touch screen, drag and let go."
           </p>
         }
-        <p class="advice">{advice(game.performance)}</p>
+        <p class="advice">{advice(game.performance, game.marked)}</p>
       }
     </div>
     if game.is_playing { <Corner/> }
   </div>
 }
 
-// There's no hurrying while a ball is on its way back, so that takes the button's place.
+// There's no hurrying while a ball is marked or on its way back, so they take the button's place.
 view Corner() {
   <div class="corner" aria-live="polite">
     if game.performance.returning() is some(throw) and throw.last_catch is some(beat) {
       <p class="returning tone-{throw.drum.name}">
         <b>"{throw.drum.label} {throw.height}"</b>" is coming back on beat {beat}."
       </p>
+    } else if game.marked is not none {
+      <button
+        class="primary"
+        data-tip="Call the marked ball"
+        data-tip-keys="B"
+        on.click={if event.click_count < 2 { game.call_marked() }}
+      >
+        "Call it back"
+      </button>
     } else {
       <button disabled={not game.can_hurry} on.click={game.hurry()}>"Next chorus"</button>
     }
@@ -51,7 +61,7 @@ fn news(attempt: Attempt, show: Show) -> Text {
   "{throw.drum.label} joins in, every {throw.height} beats."
 }
 
-fn advice(show: Show) -> Text {
+fn advice(show: Show, marked: Throw?) -> Text {
   if show.ending is not none { return "The show is over." }
   if not show.is_under_way() { return "The higher you throw, the more beats it takes." }
   match (show.waiting_at_chorus_end(), show.is_stuck()) {
@@ -60,8 +70,15 @@ fn advice(show: Show) -> Text {
     (1, true) => "Nothing fits in this chorus. Hold the ball, and another arm may make room."
     (2, false) => "{backlog(show)}! Throw one as a light reaches the ring."
     (balls, false) => "{backlog(show)}! Throw {spelled(balls - 1)} as lights reach the ring."
-    (_, true) => "{backlog(show)}, and nothing fits. This is the finale!"
+    (_, true) => "{backlog(show)}, and nothing fits. {last_resort(show, marked)}"
   }
+}
+
+fn last_resort(show: Show, marked: Throw?) -> Text {
+  if marked is some(throw) { return "Call back {name_of(throw)}." }
+
+  // A pause hides the mark, but the show can still be saved.
+  if show.can_call() { "Carry on, and call one back." } else { "This is the finale!" }
 }
 
 // A ball on its way back isn't waiting yet, though it may be the one that overloads the chorus.

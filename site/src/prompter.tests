@@ -22,7 +22,7 @@ test "the advice says that nothing fits just when no throw would join" (moves: L
     if show.is_open(aim.height, show.beat) { _ = show.throw(aim) }
     for _ in 0..pause { show.tick() }
     is_hopeless = show.ending is none and show.waiting > 0 and not could_still_join(show)
-    expect advice(show).lower_ascii().contains("nothing fits") == is_hopeless
+    expect advice(show, none).lower_ascii().contains("nothing fits") == is_hopeless
   }
 }
 
@@ -30,9 +30,22 @@ test "a ball is worth holding up to the last beat on which it fits" {
   var show = Show()
   _ = show.throw(Aim { drum: :hat, height: 2 })
   for _ in 1..32 { show.tick() }
-  expect advice(show).starts_with("Throw as a light reaches the ring.")
+  expect advice(show, none).starts_with("Throw as a light reaches the ring.")
 
   // After this refusal, the ball isn't back in the hand until the next chorus.
   expect show.throw(Aim { drum: :hat, height: 3 }) is :refused(_)
-  expect advice(show).starts_with("Nothing fits in this chorus.")
+  expect advice(show, none).starts_with("Nothing fits in this chorus.")
+}
+
+test "the advice allows for a ball that will be back in this chorus" {
+  var show = Show()
+  _ = show.throw(Aim { drum: :kick, height: 4 })
+  for _ in 1..4 { show.tick() }
+  _ = show.throw(Aim { drum: :hat, height: 2 })
+  for _ in 4..30 { show.tick() }
+
+  // The kick would be back on beat 33, and the hi-hat on 32.
+  (ball, words) = each((0, "The next chorus brings"), (1, "Throw as a light reaches the ring."))
+  show.call(ball)
+  expect advice(show, none).starts_with(words)
 }

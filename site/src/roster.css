@@ -29,6 +29,8 @@ button {
 
 button::before { content: ""; width: 0.8rem; height: 0.8rem; border: 2px solid var(--tone); border-radius: 50%; background: var(--tone) }
 button[aria-disabled="true"] { opacity: 0.55 }
+button.marked { box-shadow: 0 0 0 2px var(--gold) }
+kbd { padding: 0 0.3rem; border: none; background: var(--gold); color: var(--ink); font-weight: 700 }
 button.called::before { border-style: dotted; background: none }
 
 @media (pointer: coarse) {

@@ -18,6 +18,7 @@ view Entry(throw: Throw) {
   <button
     class="plain tone-{throw.drum.name}"
     class.called={throw.is_called()}
+    class.marked={game.marked == throw}
     aria-label="Call back {name_of(throw)}"
     aria-disabled={not game.can_call}
     // By the second click of a double click, another ball may have taken this one's place.
@@ -27,6 +28,7 @@ view Entry(throw: Throw) {
     on.keydown={press(event)}
   >
     "{throw.drum.label} "<b>"{throw.height}"</b>
+    if game.marked == throw { <kbd>"B"</kbd> }
   </button>
 }
 
