@@ -2,7 +2,7 @@ import test_tabs { BrowserTab, css, open_tab, wait }
 import ./link
 import ./long_show { long_show }
 import ./playing {
-  SilentSpeaker, aim, drop_three, figures, follow_the_lights, news, position, start_show, throw,
+  SilentSpeaker, aim, dots, drop_three, figures, follow_the_lights, news, position, start_show, throw,
   wait_for_beat,
 }
 
@@ -249,19 +249,6 @@ test "the show ends when a chorus ends with two balls waiting" {
     "2 choruses, 3 arms and 1 ball in the air",
   ]
   expect tab.texts(css(".prompter p")) == ["The curtain falls.", "The show is over."]
-}
-
-// Reads the beats of a hand's dots off a ladder that has two columns.
-fn dots(tab: BrowserTab, selector: Str, hand: Int) -> List<Int> {
-  x = if hand == 1 { 94 } else { 218 }
-  var beats = List<Int>()
-  for rung, label in tab.texts(css(".rung")) {
-    if tab.count(css("{selector}[cx='{x}'][cy='{17 * rung}']")) == 1 {
-      beats.push(label.to_int() else panic("a rung is labeled with its beat"))
-    }
-  }
-
-  beats
 }
 
 test "the ladder shows each hand's catches, and crosses out a clash" {

@@ -13,7 +13,7 @@ pub view Balls(scene: Scene) {
       step => scene.ball_at(throw, scene.now - F64(step) * trail_step_beats).pair(),
     )
 
-    <g class="juggled tone-{throw.drum.name}">
+    <g class="juggled tone-{throw.drum.name}" class.called={throw.is_called()}>
       <path class="trail" d="M{trail.join(" L")}" stroke-width="6"/>
       <path class="trail" d="M{trail[..trail_steps / 2 + 1].join(" L")}" stroke-width="15"/>
       <Ball at={scene.ball_at(throw, scene.now)}/>
@@ -25,7 +25,7 @@ pub view Balls(scene: Scene) {
 pub view Ball(at: Point) {
   <g class="ball" transform="translate({at.pair()})">
     <circle r={radius + 7.0} opacity="0.18"/>
-    <circle r={radius} stroke="#1b0f2e" stroke-width="2"/>
+    <circle class="body" r={radius} stroke="#1b0f2e" stroke-width="2"/>
     <circle cx="-4" cy="-5" r="3.5" fill="#fff" opacity="0.8"/>
   </g>
 }

@@ -1,8 +1,9 @@
 // Calling a ball back, on the page.
-import test_tabs { BrowserTab, css, wait }
+import test_tabs { BrowserTab, becomes_true, css, wait }
 import ./app
 import ./playing {
-  SilentSpeaker, aim, figures, news, start_show, throw, throw_kick_and_hat, wait_for_beat,
+  SilentSpeaker, aim, dots, figures, news, position, start_show, throw, throw_kick_and_hat,
+  wait_for_beat,
 }
 import ./speaker { Speaker }
 
@@ -216,6 +217,7 @@ test "the marked ball saves a show, which ends later with four waiting" {
   tab.click("Call back the snare at height 4")
   wait_for_beat(tab, 135)
   expect listed(tab) == ["Conga 6", "Bell 6"]
+  expect (tab.count(css(".juggled")), tab.count(css(".waiting"))) == (2, 4)
   for drum in ["conga", "bell"] {
     expect not is_offered(tab, "Call back the {drum} at height 6")
   }
@@ -226,4 +228,45 @@ test "the marked ball saves a show, which ends later with four waiting" {
       == ["The chorus ended with four balls still waiting.", "239 applause"]
   tab.click("Copy link")
   expect tab.copied()?.cut('?').1 == "pattern=conga.6.5.98_bell.6.5.100"
+}
+
+test "a called ball looks different, and is drawn all the way to its last hand" {
+  tab = opening_to(6)
+  expect tab.count(css(".juggled.called")) == 0
+  tab.click(kick)
+  expect tab.count(css(".juggled.called")) == 1 and tab.count(css(".called.juggled.tone-kick")) == 1
+  wait_for_beat(tab, 9)
+  tab.set_frame_rate(60)
+
+  // The count has moved on, but the kick's drum is still ringing and its catch is yet to come.
+  expect tab.count(css(".juggled")) == 1 and tab.texts(css(".ringing")) == ["Kick"]
+  expect dots(tab, ".caught .tone-kick", 2) == [9]
+  expect position(tab, ".waiting.tone-kick .ball").0 < 650.0
+  expect becomes_true(300ms, () => tab.texts(css(".catching")) == ["2"])
+}
+
+test "the chart and the lights allow for a call at once" {
+  tab = opening_to(6)
+  aim(tab, :kick, 4)
+  expect tab.count(css(".lights circle")) == 0
+  tab.click(kick)
+  expect dots(tab, ".caught .tone-kick", 2) == [9]
+  expect dots(tab, ".caught .tone-kick", 1).all(beat => beat < 9)
+
+  // The first light is on beat 9, when there's a ball to throw.
+  lit = [0, 1, 2, 3].map(ahead => tab.count(css(".lights.aimed circle[cx='{44 * ahead}']")))
+  expect lit == [0, 0, 0, 1]
+}
+
+test "a call takes a clash off the chart, unless it's with the ball's last catch" {
+  set_time_limit(120s)
+  tab = opening_to(4)
+  tab.press("n")
+  wait_for_beat(tab, 9)
+  (height, beat, crosses) = each((4, 13, 1), (8, 25, 0))
+  throw(tab, :snare, height)
+  expect news(tab).starts_with("Refused! On beat {beat},") and news(tab).ends_with("kick ball.")
+  expect tab.count(css(".clash")) == 1
+  tab.click(kick)
+  expect tab.count(css(".clash")) == crosses
 }

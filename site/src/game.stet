@@ -26,6 +26,7 @@ pub var lobby = opening_bill(router.query("pattern"))
 pub var performance = Show()
 pub var aim = Aim { drum: :kick, height: 4 }
 pub var attempt: Attempt? = none
+pub var landed: Throw? = none
 pub var is_paused = false
 pub var is_muted = false
 
@@ -68,7 +69,7 @@ pub live marked: Throw? = if @can_call and best_call(@performance) is some(ball)
 }
 
 pub fn scene_in(layout: Layout) -> Scene {
-  Scene { layout, pattern: @pattern, arms: @grown_arms, now: @now, spilled_at: @spilled_at }
+  Scene { layout, pattern: @pattern, arms: @grown_arms, now: @now, spilled_at: @spilled_at, landed: @landed }
 }
 
 task keep_time {
@@ -105,7 +106,11 @@ task pause_when_left {
 fn advance(beats: F64) {
   @now += beats
   @grown_arms = min(@grown_arms + beats, F64(@arms))
-  if @is_playing and whole(@now + 0.5) > @performance.beat { @performance.tick() }
+  if @is_playing and whole(@now + 0.5) > @performance.beat {
+    returning = @performance.returning()
+    @performance.tick()
+    if returning?.last_catch == @performance.beat { @landed = returning }
+  }
 }
 
 pub fn set_listening(is_on: Bool) {
@@ -128,6 +133,7 @@ pub fn start() {
   @is_in_lobby = false
   @performance = Show()
   @attempt = none
+  @landed = none
   @now = F64(@performance.beat)
   @grown_arms = F64(@performance.arms)
   sound_track.rewind()

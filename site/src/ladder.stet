@@ -1,5 +1,6 @@
 // A juggler's ladder diagram, with a column for each hand and a rung for each coming beat.
 import ./game
+import ./pattern { Refusal }
 import ./scene { whole }
 import ./throws { Throw }
 
@@ -13,6 +14,7 @@ const rungs = 28
 live time = min(game.now, game.spilled_at?.ceil() else game.now)
 live first_beat = whole(@time)
 live beats = List.filled_by(rungs + 1, rung => @first_beat + rung)
+live throws = if game.landed is some(throw) { game.pattern.throws + [throw] } else { game.pattern.throws }
 live column_width = (width - left) / F64(game.arms)
 live radius = min(@column_width * 0.42, 6.0)
 
@@ -31,8 +33,8 @@ pub view Ladder() {
       <rect class="now" y={top - 8.0} width={width} height="16" rx="8"/>
       <g transform="translate(0 {top - (@time - F64(@first_beat)) * rung_gap})">
         <Rungs/>
-        for ball, throw in game.pattern.throws key ball { <Route throw={throw}/> }
-        for ball, throw in game.pattern.throws key ball {
+        for ball, throw in @throws key ball { <Route throw={throw}/> }
+        for ball, throw in @throws key ball {
           <g class="caught"><Catches throw={throw}/></g>
         }
         <Proposal/>
@@ -76,13 +78,18 @@ view Catches(throw: Throw) {
   }
 }
 
+// A clash leaves the chart once it has passed, or once a call has taken the other catch away.
+fn is_ahead(refusal: Refusal) -> Bool {
+  refusal.beat >= @first_beat and @throws.any(throw => throw.catcher(refusal.beat) == refusal.hand)
+}
+
 // Rings show the catches of a ball that isn't in the pattern: the first of a show while it's being
 // aimed, or one that has just been refused.
 view Proposal() {
   if game.is_in_lobby { return }
   match game.attempt {
     none => <g class="proposed"><Catches throw={game.performance.planned(game.aim)}/></g>
-    some(attempt) => if attempt.refusal is some(refusal) and refusal.beat >= @first_beat {
+    some(attempt) => if attempt.refusal is some(refusal) and is_ahead(refusal) {
       <g class="proposed"><Catches throw={attempt.throw}/></g>
       <path
         class="clash"

@@ -93,3 +93,16 @@ pub fn position(tab: BrowserTab, selector: Str) -> (F64, F64) {
     .filter_map(word => word.to_float())
   (numbers[0], numbers[1])
 }
+
+// Reads the beats of a hand's dots off a ladder that has two columns.
+pub fn dots(tab: BrowserTab, selector: Str, hand: Int) -> List<Int> {
+  x = if hand == 1 { 94 } else { 218 }
+  var beats = List<Int>()
+  for rung, label in tab.texts(css(".rung")) {
+    if tab.count(css("{selector}[cx='{x}'][cy='{17 * rung}']")) == 1 {
+      beats.push(label.to_int() else panic("a rung is labeled with its beat"))
+    }
+  }
+
+  beats
+}

@@ -20,7 +20,19 @@ pub fn Arc.path(self) -> Text {
 }
 
 // Times are in beats, with a fraction. From `spilled_at` on, nobody is juggling the balls.
-pub data Scene { layout: Layout, pattern: Pattern, arms: F64, now: F64, spilled_at: F64? = none }
+pub data Scene {
+  layout: Layout,
+  pattern: Pattern,
+  arms: F64,
+  now: F64,
+  spilled_at: F64? = none,
+  // The last ball to have come back. It leaves the pattern half a beat before it's seen to land.
+  landed: Throw? = none,
+}
+
+fn Scene.has_ball(self, is_wanted: fn(Throw) -> Bool) -> Bool {
+  @pattern.throws.any(is_wanted) or (@landed is some(throw) and is_wanted(throw))
+}
 
 pub fn Scene.hand(self, hand: Int) -> Point { @layout.hand(hand, @arms) }
 
@@ -59,10 +71,22 @@ fn Scene.juggled_at(self, throw: Throw, time: F64) -> Point {
   }
 }
 
+// A called ball finishes its last bounce, and then hops to `rest`. This is none once it's there.
+pub fn Scene.landing_at(self, rest: Point) -> Point? {
+  throw = try @landed
+  caught_at = F64(try throw.last_catch)
+  if @now >= caught_at + 0.5 { return none }
+  if @now <= caught_at { return @juggled_at(throw, @now) }
+  hop(@juggled_at(throw, caught_at), rest).at(2.0 * (@now - caught_at))
+}
+
+pub fn hop(from: Point, to: Point) -> Arc { Arc { from, to, peak: min(from.y, to.y) - 30.0 } }
+
 // This is 1 as the drum is struck, and fades to 0 within the beat.
 pub fn Scene.ringing(self, drum: Drum) -> F64 {
   beat = whole(@now)
-  is_struck = @is_played(beat) and @pattern.strikes(beat).any(strike => strike.drum == drum)
+  is_struck = @is_played(beat)
+    and @has_ball(throw => throw.drum == drum and throw.catcher(beat + 1) is not none)
   if is_struck { 1.0 - (@now - F64(beat)) } else { 0.0 }
 }
 
@@ -70,7 +94,7 @@ pub fn Scene.ringing(self, drum: Drum) -> F64 {
 // no catch within half a beat.
 pub fn Scene.since_catch(self, hand: Int) -> F64? {
   beat = whole(@now + 0.5)
-  is_catching = @is_played(beat) and @pattern.throws.any(throw => throw.catcher(beat) == hand)
+  is_catching = @is_played(beat) and @has_ball(throw => throw.catcher(beat) == hand)
   if is_catching { @now - F64(beat) } else { none }
 }
 

@@ -30,3 +30,15 @@ test "a drum rings only in the beat after it's struck" {
   expect scene_at(12.0).ringing(:kick) == 0.0
   expect Scene { ..scene_at(12.0), spilled_at: 11.5 }.ringing(:snare) == 0.0
 }
+
+test "a ball that has left the pattern is still seen to strike, land and hop to its rest" {
+  called = throw.called_on(14)
+  rest = Point { x: 480.0, y: 360.0 }
+  scene = Scene { ..scene_at(15.75), pattern: Pattern(), landed: called }
+  expect scene.ringing(:snare) == 0.25 and scene.since_catch(1) == -0.25
+  expect scene.landing_at(rest) == scene_at(15.75).ball_at(throw, 15.75)
+  expect Scene { ..scene, now: 16.0 }.landing_at(rest)?.pair() == scene.hand(1).pair()
+  expect Scene { ..scene, now: 16.4999999 }.landing_at(rest)?.pair() == rest.pair()
+  expect Scene { ..scene, now: 16.5 }.landing_at(rest) is none
+  expect Scene { ..scene, now: 18.0 }.ringing(:snare) == 0.0
+}
