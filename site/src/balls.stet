@@ -1,22 +1,31 @@
 // The balls in the air.
 import ./layout { Point }
 import ./scene { Scene }
+import ./throws { Throw }
 
 const radius = 13.0
 const trail_steps = 9
 const trail_step_beats = 0.035
 
-pub view Balls(scene: Scene) {
+// One ball may be singled out from the list, and one marked by the hint.
+pub view Balls(scene: Scene, singled: Throw?, marked: Throw?) {
   for number, throw in scene.pattern.throws key number {
     trail = List.filled_by(
       trail_steps,
       step => scene.ball_at(throw, scene.now - F64(step) * trail_step_beats).pair(),
     )
+    at = scene.ball_at(throw, scene.now)
 
-    <g class="juggled tone-{throw.drum.name}" class.called={throw.is_called()}>
+    <g
+      class="juggled tone-{throw.drum.name}"
+      class.called={throw.is_called()}
+      class.faded={singled is not none and singled != throw}
+    >
       <path class="trail" d="M{trail.join(" L")}" stroke-width="6"/>
       <path class="trail" d="M{trail[..trail_steps / 2 + 1].join(" L")}" stroke-width="15"/>
-      <Ball at={scene.ball_at(throw, scene.now)}/>
+      <Ball at={at}/>
+      if marked == throw { <circle class="mark" cx={at.x} cy={at.y} r={radius + 10.0}/> }
+      if singled == throw { <circle class="halo" cx={at.x} cy={at.y} r={radius + 18.0}/> }
     </g>
   }
 }

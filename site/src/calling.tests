@@ -193,6 +193,7 @@ test "the marked ball saves a show, which ends later with four waiting" {
   expect called(tab).is_empty()
   wait_for_beat(tab, 97)
   expect marked(tab) == ["Hi-hat 2 B"]
+  expect tab.count(css(".mark")) == 1 and tab.count(css(".tone-hat > .mark")) == 1
   expect advice(tab) == "Two balls are waiting, and nothing fits. Call back the hi-hat at height 2."
 
   tab.press("p")
@@ -269,4 +270,30 @@ test "a call takes a clash off the chart, unless it's with the ball's last catch
   expect tab.count(css(".clash")) == 1
   tab.click(kick)
   expect tab.count(css(".clash")) == crosses
+}
+
+fn is_singled_out(tab: BrowserTab, drum: Str) -> Bool {
+  tab.count(css(".halo")) == 1
+    and tab.count(css(".tone-{drum}:not(.faded) > .halo")) == 1
+    and tab.count(css(".faded")) == 1
+}
+
+test "the pointer or the keyboard singles a ball out, until it moves on or the ball is back" {
+  tab = opening_to(6)
+  expect tab.count(css(".halo, .faded")) == 0
+  tab.hover(hat)
+  expect is_singled_out(tab, "hat")
+  tab.hover("Mute")
+  expect tab.count(css(".halo, .faded")) == 0
+  for drum in ["kick", "hat"] {
+    tab.press("tab")
+    expect is_singled_out(tab, drum)
+  }
+
+  tab.press("escape")
+  expect tab.count(css(".halo, .faded")) == 0
+  tab.click(hat)
+  expect is_singled_out(tab, "hat")
+  wait_for_beat(tab, 8)
+  expect tab.count(css(".halo, .faded")) == 0
 }

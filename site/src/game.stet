@@ -27,6 +27,11 @@ pub var performance = Show()
 pub var aim = Aim { drum: :kick, height: 4 }
 pub var attempt: Attempt? = none
 pub var landed: Throw? = none
+
+// The ball that the pointer or the keyboard is on, in the list. It's known by the beat of its
+// throw, which a call doesn't change.
+var singled_start: Int? = none
+
 pub var is_paused = false
 pub var is_muted = false
 
@@ -60,6 +65,12 @@ pub live can_hurry = @takes_throws
   and not @performance.is_overloaded()
   and @performance.returning() is none
   and @performance.next_chorus_on - @performance.beat > bar_beats
+
+pub live singled: Throw? = if @is_playing and @singled_start is some(start) {
+  @pattern.throws.first_where(throw => throw.start == start)
+} else {
+  none
+}
 
 // The ball that the hint advises calling.
 pub live marked: Throw? = if @can_call and best_call(@performance) is some(ball) {
@@ -134,6 +145,7 @@ pub fn start() {
   @performance = Show()
   @attempt = none
   @landed = none
+  @singled_start = none
   @now = F64(@performance.beat)
   @grown_arms = F64(@performance.arms)
   sound_track.rewind()
@@ -168,6 +180,12 @@ pub action take_stage() {
 }
 
 pub fn take_aim(aim: Aim) { @aim = aim }
+
+pub fn single_out(throw: Throw) { @singled_start = throw.start }
+
+pub fn stop_singling_out(throw: Throw) {
+  if @singled_start == throw.start { @singled_start = none }
+}
 
 pub fn hurry() {
   if not @can_hurry { return }

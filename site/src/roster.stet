@@ -21,6 +21,10 @@ view Entry(throw: Throw) {
     class.marked={game.marked == throw}
     aria-label="Call back {name_of(throw)}"
     aria-disabled={not game.can_call}
+    on.pointerenter={game.single_out(throw)}
+    on.pointerleave={game.stop_singling_out(throw)}
+    on.focus={game.single_out(throw)}
+    on.blur={game.stop_singling_out(throw)}
     // By the second click of a double click, another ball may have taken this one's place.
     on.click={if event.click_count < 2 { game.call(throw) }}
     // The space bar throws, unless the keyboard has reached a ball.

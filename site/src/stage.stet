@@ -70,7 +70,7 @@ pub view Stage() {
     <Drummer scene={@scene} is_worried={@is_worried}/>
     <DrumKit scene={@scene} aimed={if game.is_playing { game.aim.drum } else { none }}/>
     if game.is_playing { <NextBall scene={@scene}/> }
-    <Balls scene={@scene}/>
+    <Balls scene={@scene} singled={game.singled} marked={game.marked}/>
     <Shout scene={@scene}/>
   </svg>
 }
