@@ -16,13 +16,14 @@ p { margin: 0 }
 .refused { color: var(--alarm) }
 .advice { color: var(--faded) }
 .corner { flex: none }
-.returning { width: 9.5em }
+.returning { width: 11em }
 .returning b { color: var(--tone) }
 
 @media (orientation: portrait), (max-width: 55rem), (max-height: 30rem) {
   .prompter { gap: 0.5rem; padding: 0.5rem 0.75rem; font-size: 0.85rem }
   .news { font-size: 0.95rem }
   p { line-height: 1.3 }
+  .returning { width: 9em }
 }
 
 @media (orientation: portrait) {

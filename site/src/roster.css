@@ -16,6 +16,7 @@ ol { display: flex; flex-wrap: wrap; gap: 0.3rem; margin: 0; padding: 0.25rem; o
 li { flex: none; margin: 0 }
 
 button {
+  position: relative;
   display: flex;
   align-items: center;
   gap: 0.35rem;
@@ -30,8 +31,10 @@ button {
 button::before { content: ""; width: 0.8rem; height: 0.8rem; border: 2px solid var(--tone); border-radius: 50%; background: var(--tone) }
 button[aria-disabled="true"] { opacity: 0.55 }
 button.marked { box-shadow: 0 0 0 2px var(--gold) }
-kbd { padding: 0 0.3rem; border: none; background: var(--gold); color: var(--ink); font-weight: 700 }
 button.called::before { border-style: dotted; background: none }
+
+/* The mark can move on every beat, so it covers the dot and takes no room. */
+kbd { position: absolute; left: 0.45rem; width: 1.1rem; padding: 0; border: none; background: var(--gold); color: var(--ink); font-weight: 700; text-align: center }
 
 @media (pointer: coarse) {
   button { min-height: 2.5rem }

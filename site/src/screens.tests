@@ -155,3 +155,28 @@ test "a long list of balls can be reached in every window, with the stage in vie
     expect not tab.overflows_horizontally(css("html"))
   }
 }
+
+// It also tries the longest words that a call brings, beside a refusal.
+test "a hint or a call moves neither the stage nor the list" {
+  set_time_limit(5m)
+  tab = start_show_on(each(false, true))
+  first = stages(tab)
+  throw(tab, :pan, 4)
+  wait_for_beat(tab, 4)
+  throw(tab, :pan, 2)
+  tab.press("n")
+  wait_for_beat(tab, 7)
+  throw(tab, :pan, 4)
+  tab.press("n")
+  wait_for_beat(tab, 9)
+  tab.press("n")
+  unmarked = tab.bounding_boxes(css(".roster button"))
+  wait_for_beat(tab, 13)
+  expect tab.count(css(".marked")) == 1 and tab.bounding_boxes(css(".roster button")) == unmarked
+
+  throw(tab, :snare, 3)
+  expect news(tab).ends_with("a steel pan ball.") and stages(tab) == first
+  reach_in_every_window(tab, ["Call it back"])
+  tab.tap("Call it back")
+  expect tab.count(css(".returning")) == 1 and stages(tab) == first
+}
