@@ -297,3 +297,10 @@ test "the pointer or the keyboard singles a ball out, until it moves on or the b
   wait_for_beat(tab, 8)
   expect tab.count(css(".halo, .faded")) == 0
 }
+
+test "the help explains calling, and lists its key" {
+  tab = start_show()
+  tab.click("How to play")
+  expect tab.has_text(css("dialog ol"), "Call a ball back.")
+  expect tab.has_text(css("dialog .keys"), "Call the marked ball")
+}

@@ -74,7 +74,14 @@ view Help(on.close) {
       <li>
         <b>"Keep up. "</b>
         "Every {chorus_beats} beats, a chorus adds an arm and a ball. The show ends at the third "
-        "drop, or when a chorus ends with two balls waiting."
+        "drop, or when a chorus ends with two or more balls waiting."
+      </li>
+      <li>
+        <b>"Call a ball back. "</b>
+        "Click or tap it in the list, or reach it with Tab and press Enter. It flies on to its next "
+        "catch, and then waits to be thrown again. Calls are free, but come one at a time, and not "
+        "for the only ball in the air or with four waiting. If two or more are waiting and nothing "
+        "fits, the best ball to call is marked."
       </li>
     </ol>
     <shortcuts.Sheet class="keys" commands={keys.all_commands}/>
