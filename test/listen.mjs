@@ -198,3 +198,12 @@ test("starting a show takes back the lobby's coming strike", async () => {
   const { both } = await studio.record("/?pattern=kick.4.2.1", { length: 1600, steps });
   assert.equal(peak(both), 0);
 });
+
+test("a called ball is heard on its way back, and never after", async () => {
+  // A second kick is thrown on beat 3, and struck on 6, 10 and 14. The first is called on 6, 8 or 9.
+  for (const [calledAt, more] of [[2000, []], [2700, []], [2900, []], [3100, [4400]]]) {
+    const steps = [...throwKick, { at: 800, press: " " }, { at: calledAt, click: "Kick 4" }];
+    const { both } = await studio.record("/", { length: 6400, steps });
+    assertStruck(both, [1200, 2000, 2800, 3600, ...more, 5200]);
+  }
+});
