@@ -2,8 +2,8 @@ import test_tabs { BrowserTab, css, open_tab, wait }
 import ./link
 import ./long_show { long_show }
 import ./playing {
-  SilentSpeaker, aim, dots, drop_three, figures, follow_the_lights, news, position, start_show, throw,
-  wait_for_beat,
+  SilentSpeaker, aim, dots, drop_three, figures, follow_the_lights, news, position, start_show,
+  throw, wait_for_beat,
 }
 
 with test_tabs, Speaker = SilentSpeaker {}

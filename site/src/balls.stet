@@ -24,8 +24,12 @@ pub view Balls(scene: Scene, singled: Throw?, marked: Throw?) {
       <path class="trail" d="M{trail.join(" L")}" stroke-width="6"/>
       <path class="trail" d="M{trail[..trail_steps / 2 + 1].join(" L")}" stroke-width="15"/>
       <Ball at={at}/>
-      if marked == throw { <circle class="mark" cx={at.x} cy={at.y} r={radius + 10.0}/> }
-      if singled == throw { <circle class="halo" cx={at.x} cy={at.y} r={radius + 18.0}/> }
+      if marked == throw {
+        <circle class="mark" cx={at.x} cy={at.y} r={radius + 10.0}/>
+      }
+      if singled == throw {
+        <circle class="halo" cx={at.x} cy={at.y} r={radius + 18.0}/>
+      }
     </g>
   }
 }

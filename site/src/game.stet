@@ -80,7 +80,14 @@ pub live marked: Throw? = if @can_call and best_call(@performance) is some(ball)
 }
 
 pub fn scene_in(layout: Layout) -> Scene {
-  Scene { layout, pattern: @pattern, arms: @grown_arms, now: @now, spilled_at: @spilled_at, landed: @landed }
+  Scene {
+    layout,
+    pattern: @pattern,
+    arms: @grown_arms,
+    now: @now,
+    spilled_at: @spilled_at,
+    landed: @landed,
+  }
 }
 
 task keep_time {

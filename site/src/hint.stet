@@ -19,12 +19,23 @@ pub fn best_call(show: Show) -> Int? {
 
   // Trying every call on every spot would hold up a long show for several frames on each beat.
   var lights = List.filled(show.pattern.throws.size, 0)
-  for spot in spots_left(show) {
+  spots = spots_left(show)
+  for done, spot in spots {
+    invariant lights.size == show.pattern.throws.size
+    invariant every ball in 0..lights.size {
+      lights[ball] == spots[..done].count(other => is_lit_by_call(show, ball, other))
+    }
+
     if call_that_lights(show, spot) is some(ball) { lights[ball] += 1 }
   }
 
   var best = 0
   for ball in 1..lights.size {
+    invariant 0 <= best < ball
+    invariant every other in 0..ball {
+      lights[other] <= lights[best] and (other >= best or lights[other] < lights[best])
+    }
+
     if lights[ball] > lights[best] { best = ball }
   }
 
@@ -37,15 +48,36 @@ spec fn lights_after_call(show: Show, ball: Int) -> Int {
 
 // Every height, on every beat that's left of the chorus.
 fn spots_left(show: Show) -> List<Spot> {
+  claim every spot: Spot {
+    result.has(spot) == (show.beat <= spot.beat < show.next_chorus_on)
+  }
+
+  claim result.size == (show.next_chorus_on - show.beat) * 7
+
   heights = highest - lowest + 1
-  List.filled_by((show.next_chorus_on - show.beat) * heights, place => Spot {
+  spots = List.filled_by((show.next_chorus_on - show.beat) * heights, place => Spot {
     beat: show.beat + place / heights,
     height: lowest + place % heights,
   })
+
+  prove every spot: Spot {
+    if show.beat <= spot.beat < show.next_chorus_on {
+      spots[(spot.beat - show.beat) * heights + spot.height - lowest] == spot
+    }
+  }
+
+  spots
 }
 
 // Only the first ball that's in a throw's way is worth trying, since no other call would move it.
 fn call_that_lights(show: Show, spot: Spot) -> Int? {
+  require show.beat <= spot.beat < show.next_chorus_on
+  require show.waiting > 0 and not show.is_open(spot.height, spot.beat)
+  claim if result is some(ball) { 0 <= ball < show.pattern.throws.size }
+  claim every ball in 0..show.pattern.throws.size {
+    (result == ball) == is_lit_by_call(show, ball, spot)
+  }
+
   throw = Throw { ..show.planned(Aim { drum: :kick, height: spot.height }), start: spot.beat }
   ball = try show.pattern.throws.find_where(other => throw.clashes_with(other))
   if is_lit_by_call(show, ball, spot) { ball } else { none }

@@ -14,7 +14,13 @@ const rungs = 28
 live time = min(game.now, game.spilled_at?.ceil() else game.now)
 live first_beat = whole(@time)
 live beats = List.filled_by(rungs + 1, rung => @first_beat + rung)
-live throws = if game.landed is some(throw) { game.pattern.throws + [throw] } else { game.pattern.throws }
+
+live throws = if game.landed is some(throw) {
+  game.pattern.throws + [throw]
+} else {
+  game.pattern.throws
+}
+
 live column_width = (width - left) / F64(game.arms)
 live radius = min(@column_width * 0.42, 6.0)
 

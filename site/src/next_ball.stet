@@ -8,7 +8,11 @@ const floor_y = 742.0
 const shout_beats = 4.0
 
 // Spare balls wait on top of the hat, which is tilted. These are measured from the chest.
-const perches = [Point { x: -15.0, y: -198.0 }, Point { x: 11.0, y: -200.0 }, Point { x: -41.0, y: -193.0 }]
+const perches = [
+  Point { x: -15.0, y: -198.0 },
+  Point { x: 11.0, y: -200.0 },
+  Point { x: -41.0, y: -193.0 },
+]
 
 pub view NextBall(scene: Scene) {
   show = game.performance
@@ -22,7 +26,9 @@ pub view NextBall(scene: Scene) {
   }
   for place in 0..show.waiting {
     rest = if place == 0 { position(scene) } else { perch(scene, place - 1) }
-    if place == show.waiting - 1 and scene.landed is some(throw) and scene.landing_at(rest) is some(at) {
+    if place == show.waiting - 1
+        and scene.landed is some(throw)
+        and scene.landing_at(rest) is some(at) {
       <g class="waiting tone-{throw.drum.name}"><Ball at={at}/></g>
     } else if place == 0 {
       <g class="waiting tone-{game.aim.drum.name}"><Ball at={rest}/></g>

@@ -163,6 +163,13 @@ pub fn Show.call(edit self, ball: Int) {
   // It costs no drop, earns nothing, takes no time and doesn't hold up the next throw.
   claim identical(self, Show { ..old self, pattern: @pattern, called: @called })
 
+  // It never puts out a light in this chorus.
+  claim every aim: Aim {
+    every beat: Int {
+      if @beat <= beat < @next_chorus_on and old @fits(aim, beat) { @fits(aim, beat) }
+    }
+  }
+
   if not @can_call() { return }
   @pattern.call(ball, @beat)
   @called = ball
@@ -195,6 +202,9 @@ pub fn Show.tick(edit self) {
   claim if old (@is_under_way() and @waiting >= curtain_waiting and @beat + 1 == @next_chorus_on) {
     @ending is some(:too_many_waiting)
   }
+
+  // Waiting never changes whether the curtain is due, even as a ball comes back.
+  claim if @chorus == old @chorus { @is_overloaded() == old @is_overloaded() }
 
   // A light for a coming beat stays as it is until that beat has passed.
   claim every aim: Aim {

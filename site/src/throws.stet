@@ -78,6 +78,26 @@ pub spec fn is_called_on(throw: Throw, called: Throw, beat: Int) -> Bool {
     and (last - throw.start) % throw.height == 0
 }
 
+// After a call there's just one more catch, by the hand that was due to make it, and no strike but
+// the one before that.
+pub proof fn is_caught_once_more(throw: Throw, called: Throw, beat: Int, later: Beat) {
+  require not throw.is_called() and throw.start <= beat and is_called_on(throw, called, beat)
+  claim called.last_catch is some(last) and last > beat and throw.catcher(last) is not none
+  claim every hand: Int {
+    if later.number > beat {
+      called.is_caught(hand, later.number)
+        == (called.last_catch is some(last)
+          and later.number == last
+          and throw.is_caught(hand, last))
+    }
+  }
+
+  claim if later.number >= beat {
+    called.is_on_drum(later.number)
+      == (called.last_catch is some(last) and later.number == last - 1)
+  }
+}
+
 // The beats on which one of its hands catches the ball, if it's never called back.
 fn Throw.visits(self, hand: Int) -> Pulse {
   require 0 <= hand < @hands
@@ -93,7 +113,11 @@ pub fn Throw.clashes_with(self, other: Throw) -> Bool {
   // There are only a few beats to try before a called ball's last catch.
   if other.last_catch is some(last) {
     for beat in @start..=last {
-      if @catcher(beat) is some(hand) and other.catcher(beat) == hand { return true }
+      if @catcher(beat) is some(hand) and other.catcher(beat) == hand {
+        spec meeting = Beat { number: beat }
+        prove clash_at(self, other, hand, meeting.number)
+        return true
+      }
     }
 
     return false
