@@ -46,6 +46,12 @@ spec fn lights_after_call(show: Show, ball: Int) -> Int {
   spots_left(show).count(spot => is_lit_by_call(show, ball, spot))
 }
 
+spec fn is_lit_by_call(show: Show, ball: Int, spot: Spot) -> Bool {
+  var called = show
+  called.call(ball)
+  called.fits(Aim { drum: :kick, height: spot.height }, spot.beat)
+}
+
 // Every height, on every beat that's left of the chorus.
 fn spots_left(show: Show) -> List<Spot> {
   claim every spot: Spot {
@@ -80,10 +86,7 @@ fn call_that_lights(show: Show, spot: Spot) -> Int? {
 
   throw = Throw { ..show.planned(Aim { drum: :kick, height: spot.height }), start: spot.beat }
   ball = try show.pattern.throws.find_where(other => throw.clashes_with(other))
-  if is_lit_by_call(show, ball, spot) { ball } else { none }
-}
-
-fn is_lit_by_call(take show: Show, ball: Int, spot: Spot) -> Bool {
-  show.call(ball)
-  show.is_open(spot.height, spot.beat)
+  var trial = copy show
+  trial.call(ball)
+  if trial.is_open(spot.height, spot.beat) { ball } else { none }
 }
