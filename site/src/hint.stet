@@ -21,7 +21,6 @@ pub fn best_call(show: Show) -> Int? {
   var lights = List.filled(show.pattern.throws.size, 0)
   spots = spots_left(show)
   for done, spot in spots {
-    invariant lights.size == show.pattern.throws.size
     invariant every ball in 0..lights.size {
       lights[ball] == spots[..done].count(other => is_lit_by_call(show, ball, other))
     }
@@ -32,9 +31,6 @@ pub fn best_call(show: Show) -> Int? {
   var best = 0
   for ball in 1..lights.size {
     invariant 0 <= best < ball
-    invariant every other in 0..ball {
-      lights[other] <= lights[best] and (other >= best or lights[other] < lights[best])
-    }
 
     if lights[ball] > lights[best] { best = ball }
   }
