@@ -201,7 +201,7 @@ test "the marked ball saves a show, which ends later with four waiting" {
   expect marked(tab).is_empty() and called(tab).is_empty() and not tab.is_visible("Call it back")
   expect advice(tab) == "Two balls are waiting, and nothing fits. Carry on, and call one back."
   tab.press("p")
-  if each(false, true) { tab.click("Call it back") } else { tab.press("b") }
+  tab.press("b")
   expect called(tab) == ["Hi-hat 2"] and marked(tab).is_empty()
 
   wait_for_beat(tab, 98)
@@ -270,6 +270,23 @@ test "a call takes a clash off the chart, unless it's with the ball's last catch
   expect tab.count(css(".clash")) == 1
   tab.click(kick)
   expect tab.count(css(".clash")) == crosses
+}
+
+test "the hint's button calls the marked ball by any means, and throws nothing" {
+  set_time_limit(120s)
+  tab = opening_to(4)
+  tab.press("n")
+  wait_for_beat(tab, 7)
+  throw(tab, :snare, 4)
+  for beat in [9, 13] {
+    tab.press("n")
+    wait_for_beat(tab, beat)
+  }
+
+  expect marked(tab) == ["Hi-hat 2 B"]
+  key = each("", "enter", "space")
+  if key == "" { tab.click("Call it back") } else { tab.press_in("Call it back", key) }
+  expect called(tab) == ["Hi-hat 2"] and figures(tab).has("Drops 0 of 3")
 }
 
 fn is_singled_out(tab: BrowserTab, drum: Str) -> Bool {

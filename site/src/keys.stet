@@ -47,6 +47,14 @@ pub fn press(event: KeyEvent) {
   }
 }
 
+// On a button that calls a ball, the space bar presses the button and doesn't throw.
+pub fn press_on_call_button(event: KeyEvent) {
+  if event.key == " " and not event.repeat { event.stop_propagation() }
+
+  // Someone who aims again is about to throw.
+  if event.key.starts_with("Arrow") or event.key == "Escape" { Window.focus("stage") }
+}
+
 fn nudge(drums: Int, beats: Int) {
   drum = Drum.all.get(Int(game.aim.drum) + drums) else game.aim.drum
   game.take_aim(Aim { drum, height: (game.aim.height + beats).clamp(lowest, highest) })

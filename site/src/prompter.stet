@@ -1,5 +1,6 @@
 // The strip under the stage, which says what's just happened and what to do next.
 import ./game { Attempt }
+import ./keys
 import ./show { Show, curtain_waiting }
 import ./throws { Throw }
 import ./words { capitalized, name_of, spelled }
@@ -40,6 +41,7 @@ view Corner() {
         data-tip="Call the marked ball"
         data-tip-keys="B"
         on.click={if event.click_count < 2 { game.call_marked() }}
+        on.keydown={keys.press_on_call_button(event)}
       >
         "Call it back"
       </button>

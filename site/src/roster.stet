@@ -1,5 +1,6 @@
 // The list of the balls in the air, from which one can be called back.
 import ./game
+import ./keys
 import ./throws { Throw }
 import ./words { name_of }
 
@@ -27,18 +28,11 @@ view Entry(throw: Throw) {
     on.blur={game.stop_singling_out(throw)}
     // By the second click of a double click, another ball may have taken this one's place.
     on.click={if event.click_count < 2 { game.call(throw) }}
-    // The space bar throws, unless the keyboard has reached a ball.
+    // A pointer leaves the focus where it is, so that the space bar still throws.
     on.mousedown={event.prevent_default()}
-    on.keydown={press(event)}
+    on.keydown={keys.press_on_call_button(event)}
   >
     "{throw.drum.label} "<b>"{throw.height}"</b>
     if game.marked == throw { <kbd>"B"</kbd> }
   </button>
-}
-
-fn press(event: KeyEvent) {
-  if event.key == " " and not event.repeat { event.stop_propagation() }
-
-  // Someone who aims again is about to throw.
-  if event.key.starts_with("Arrow") or event.key == "Escape" { Window.focus("stage") }
 }
