@@ -11,6 +11,12 @@ It's written in Stet, whose pages are experimental. It has been tried only in Ch
     stet test --scripts  # also records the page's sound, and checks it
     stet prove
 
+## Open questions for the owner
+
+- **Is it "the finale" while a ball is on its way back?** No call is allowed then, so there's no
+  mark, and if nothing fits the strip announces the finale. Once the ball is back, a hint may still
+  save the show. The strip could hold its announcement until then.
+
 ## How to play
 
 - **Aim** above a drum, at one of the lines. Its number, from 2 to 8, is how many beats the ball
@@ -36,6 +42,7 @@ hand, so a ball's round is also a tune.
 - **Call** a ball from the list of those in the air, which has the oldest first. Click it, tap it,
   or reach it with Tab and press Enter or Space. Pointing at it, or reaching it, singles it out on
   the stage. A call costs no drop, earns nothing, throws nothing and doesn't hold up the next throw.
+  An arrow key or Escape leaves the list, so that Space throws again.
 - **It flies on** to its first catch after the nearest beat, and strikes its drum on the way. That
   catch can still refuse a throw, but the later ones block nothing from the moment of the call.
 - **From the beat of that catch it's waiting,** like any other ball, and no longer counts for
@@ -45,7 +52,8 @@ hand, so a ball's round is also a tune.
   or with four waiting. There's no hurrying while a ball is on its way back, or two or more wait.
 - **A hint** marks a ball when two or more are waiting, nothing fits and a call is allowed. It's the
   one whose call would leave the most lights in the rest of the chorus, at all heights, and the
-  oldest on a tie, even at none. B calls it, and so does a button under the stage.
+  oldest on a tie, even at none. B calls it, and so does a button under the stage. A pause
+  hides the mark, and the strip then says to carry on and call a ball.
 - **The encore and the link** leave out a ball that was on its way back when the show ended.
 
 ## Limits
@@ -70,19 +78,31 @@ proof stops, if something that it needs is only tested.
   none of its catches would ever clash. A refused throw leaves the pattern as it was, and costs one
   drop. Its refusal names a real clash, with its hand and the other ball, and there's none on an
   earlier beat. A throw holds up the next ball for two beats at most.
+- **Calls.** The rules allow a call just when the show is on, no ball is on its way back, two or more
+  are in the air and fewer than four are waiting. Any other call does nothing. A called ball is
+  caught exactly once more, by the hand that was due to catch it, and strikes only on the beat
+  before. It leaves the pattern and is waiting from the beat of that catch. A call changes no other
+  ball, no figure and no wait for the next throw, and puts out no light in its chorus. That a pause
+  stops calls, and that a button calls the ball that it names, are only tested.
+- **The hint.** There is one just when two or more balls are waiting, nothing fits and the rules
+  allow a call. No other ball's call would leave more lights in the chorus, and no older ball's as
+  many. Marking it, and calling it by B, are only tested.
 - **Lights.** A throw joins on a beat that the rules call open, and on no other. A coming beat, of
-  this chorus or the next, stays open or dark until it has passed, unless the player throws or
-  hurries. Drawing the lights on those beats is only tested.
-- **"Nothing fits."** The rules call a show stuck just when a ball is waiting, and no throw would
-  join, at any height, on any beat that's left of the chorus. Choosing the words is only tested.
-- **Choruses.** The drummer always has one more arm, and one more ball, than the chorus's number. No
-  ball is bound for a hand that he hasn't got.
-- **Time** never costs a drop. It ends a show when, and only when, a chorus ends with two balls
-  waiting. That the count keeps up with the clock is only tested.
+  this chorus or the next, stays open or dark until it has passed, unless the player throws,
+  calls or hurries. So does whether the curtain is due at this chorus's end. Drawing the lights and
+  "Curtain!" is only tested.
+- **"Nothing fits."** The rules call a show stuck just when a ball is waiting, or will be back in
+  this chorus, and no throw would join, at any height, on any beat that's left of it. Choosing the
+  words is only tested.
+- **Choruses.** The drummer always has one more arm, and one more ball, than the chorus's number, so
+  the balls in the air and those waiting number the same as the arms. At most four are waiting, and
+  those in the air are kept oldest first. No ball is bound for a hand that he hasn't got.
+- **Time** never costs a drop. It ends a show when, and only when, a chorus ends with two or more
+  balls waiting. That the count keeps up with the clock is only tested.
 - **Applause.** Each beat adds a point for each strike and each different height in the air.
-  Throwing and hurrying add none.
+  Throwing, calling and hurrying add none.
 - **Hurrying** ends the chorus with the bar, never lengthens it, and changes nothing else. That it
-  isn't offered when it would end the show is only tested.
+  isn't offered with two or more balls waiting, or one on its way back, is only tested.
 - **Strikes.** The speaker is told to play only the drums that balls strike within the next half
   beat, each with the hand that its ball is bound for. When a beat is sent, each of its strikes is
   sent just once, and for the same time. It's only tested that the page passes the right pattern and
@@ -94,26 +114,31 @@ proof stops, if something that it needs is only tested.
 - **Loudness.** The mix's last step keeps any level short of clipping, and changes none up to 85% of
   that. That the sound goes through it is only tested.
 - **Links.** A link's text reads back as the pattern that it was made from, and every show with a
-  ball in the air and up to 128 arms has one. The longest show that a search has found has 68 balls.
-  Copying the text, and reading it from the address, are only tested.
+  ball in the air and up to 128 arms has one. That pattern, which is also the encore's, has every
+  ball in the air but one that's on its way back. The longest show that a search has found, with no
+  calls, has 68 balls. Copying the text, and reading it from the address, are only tested.
 
 These are only tested.
 
 - **What's heard.** test/listen.mjs records the built page's audio in Chromium, on a virtual clock.
   It checks each drum's pitch, side, loudness and timing, the silence before a strike, pausing,
-  muting, slow frames, an unsteady audio clock and up to 128 strikes at once. No test uses a real
-  sound card.
+  muting, a called ball, slow frames, an unsteady audio clock and up to 128 strikes at once. No test
+  uses a real sound card.
+- Random shows with calls agree with a slow model that passes each ball from hand to hand.
 - Each drum's samples start at once, stay in range and die away.
 - The words, the chart of catches and the balls' arcs match the pattern.
+- Every waiting ball is drawn. So are a called ball's way back and the ball that's singled out.
+- Calling by mouse, touch or keys throws no ball.
 - The mouse, touch, keys and best score work. A double click on a card or the help throws no ball,
   and a key that's being held doesn't dismiss a card.
-- In ten sizes of window, from phones up, the stage keeps still and every button can be reached.
+- In ten sizes of window, from phones up, the stage keeps still and every button can be reached. The
+  stage stays in view while the list of balls is scrolled.
 
 ## The code
 
 It's all in site/src, apart from the script that listens, which is in test/.
 
-- **The rules** are pulse, throws, pattern and show, each built on the one before.
+- **The rules** are pulse, throws, pattern, show and hint, each built on the one before.
 - **The state** and the clock are in game, and a frame's arithmetic is in timing. layout and scene
   work out where everything is.
 - **The sound** is made in voices, timed by sound_track and played by speaker.
@@ -121,4 +146,5 @@ It's all in site/src, apart from the script that listens, which is in test/.
 
 It uses Stet's look, icons, dialog, shortcuts, toasts and tooltips. The chart of catches is a moving
 drawing with nothing to sort or select, so it isn't an extra/data_table. The cards for a pause and
-for the end aren't dialogs, since a dialog would dim the chart and block the toolbar.
+for the end aren't dialogs, since a dialog would dim the chart and block the toolbar. The list
+of balls is a row of plain buttons. It doesn't use widgets/list_keys, since the arrow keys aim.

@@ -6,7 +6,7 @@ import ./show { Show, chorus_beats }
 import ./throws { HandCount, Height, Throw }
 
 // Anyone can write a link, so this keeps one from asking for more than the page could draw. The
-// longest show that a search has found needs 68.
+// longest show that a search has found, with no calls, needs 68.
 const most_arms = 128
 
 // This is none if the pattern is one that `decode` would turn away.

@@ -1,4 +1,4 @@
-// The longest show that a search has found, played by the rules.
+// The longest show that a search has found with no calls, played by the rules.
 import ./kit { Drum }
 import ./show { Aim, Show, bar_beats }
 
