@@ -48,8 +48,9 @@ hand, so a ball's round is also a tune.
 - **From the beat of that catch it's waiting,** like any other ball, and no longer counts for
   applause or stars. Until then it isn't waiting, so a ball that's back on a chorus's first beat
   doesn't end the chorus before.
-- **There's no call** during a pause, while a ball is on its way back, with only one ball in the air,
-  or with four waiting. There's no hurrying while a ball is on its way back, or two or more wait.
+- **There's no call** during a pause, while a ball is on its way back, with only one ball in the
+  air, or with four waiting. There's no hurrying while a ball is on its way back, or two or more
+  wait.
 - **A hint** marks a ball when two or more are waiting, nothing fits and a call is allowed. It's the
   one whose call would leave the most lights in the rest of the chorus, at all heights, and the
   oldest on a tie, even at none. B calls it, and so does a button under the stage. A pause
@@ -78,8 +79,8 @@ proof stops, if something that it needs is only tested.
   none of its catches would ever clash. A refused throw leaves the pattern as it was, and costs one
   drop. Its refusal names a real clash, with its hand and the other ball, and there's none on an
   earlier beat. A throw holds up the next ball for two beats at most.
-- **Calls.** The rules allow a call just when the show is on, no ball is on its way back, two or more
-  are in the air and fewer than four are waiting. Any other call does nothing. A called ball is
+- **Calls.** The rules allow a call just when the show is on, no ball is on its way back, two or
+  more are in the air and fewer than four are waiting. Any other call does nothing. A called ball is
   caught exactly once more, by the hand that was due to catch it, and strikes only on the beat
   before. It leaves the pattern and is waiting from the beat of that catch. A call changes no other
   ball, no figure and no wait for the next throw, and puts out no light in its chorus. That a pause
