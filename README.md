@@ -123,8 +123,8 @@ These are only tested.
 
 - **What's heard.** test/listen.mjs records the built page's audio in Chromium, on a virtual clock.
   It checks each drum's pitch, side, loudness and timing, the silence before a strike, pausing,
-  muting, a called ball, slow frames, an unsteady audio clock and up to 128 strikes at once. No test
-  uses a real sound card.
+  muting, a called ball, slow frames and an unsteady audio clock. test/crowds.mjs checks up to 128
+  strikes at once. No test uses a real sound card.
 - Random shows with calls agree with a slow model that passes each ball from hand to hand.
 - Each drum's samples start at once, stay in range and die away.
 - The words, the chart of catches and the balls' arcs match the pattern.
@@ -137,7 +137,7 @@ These are only tested.
 
 ## The code
 
-It's all in site/src, apart from the script that listens, which is in test/.
+It's all in site/src, apart from the scripts that listen, which are in test/.
 
 - **The rules** are pulse, throws, pattern, show and hint, each built on the one before.
 - **The state** and the clock are in game, and a frame's arithmetic is in timing. layout and scene

@@ -90,28 +90,6 @@ test("the house pattern is loud enough, and never clips", async () => {
   for (const level of [peak(left), peak(right)]) assert(0.4 < level && level < 1, `${level}`);
 });
 
-// Every ball of this pattern lands on the same beats. They take the drums in turn.
-function crowd(drums, size) {
-  const ball = (_, i) => `${drums[i % drums.length]}.4.${size}.${1 + 4 * i}`;
-  return `/?pattern=${Array.from({ length: size }, ball).join("_")}`;
-}
-
-async function assertUnclipped(address) {
-  const plan = { length: 3200, steps: listen, frameGap: 100 };
-  const { left, right } = await studio.record(address, plan);
-  const level = Math.max(peak(left), peak(right));
-  assert(0.5 < level && level < 1, `${address.slice(0, 50)}… peaks at ${level}`);
-}
-
-test("eight snares at once don't clip", () => assertUnclipped(crowd(["snare"], 8)));
-
-test("no crowd clips, on any drum or on all of them, up to the largest link", async () => {
-  const everyDrum = Object.keys(kit);
-  for (const drums of [...everyDrum.map((drum) => [drum]), everyDrum]) {
-    for (const size of [16, 128]) await assertUnclipped(crowd(drums, size));
-  }
-});
-
 // These two hi-hats take turns, so that every beat is struck, at the top tempo. The page opens with
 // one of them on the drum.
 const quickest = "/?pattern=hat.2.17.1_hat.2.17.2";
