@@ -13,9 +13,10 @@ It's written in Stet, whose pages are experimental. It has been tried only in Ch
 
 ## Open questions for the owner
 
-- **Is it "the finale" while a ball is on its way back?** No call is allowed then, so there's no
-  mark, and if nothing fits the strip announces the finale. Once the ball is back, a hint may still
-  save the show. The strip could hold its announcement until then.
+- **What should keeping do once a new ball has taken the called one's room?** A called ball's later
+  catches block nothing, so a throw can join that would clash with them. Keeping the ball would then
+  give a hand two catches on one beat, which the brief forbids. So it can't be kept, and comes back
+  as it was called. The other ways out would change the new ball, or refuse throws that join today.
 
 ## How to play
 
@@ -55,7 +56,23 @@ hand, so a ball's round is also a tune.
   one whose call would leave the most lights in the rest of the chorus, at all heights, and the
   oldest on a tie, even at none. B calls it, and so does a button under the stage. A pause
   hides the mark, and the strip then says to carry on and call a ball.
+- **The strip never announces the finale** while a ball is on its way back, though it still says
+  when nothing fits.
 - **The encore and the link** leave out a ball that was on its way back when the show ended.
+
+### Keeping a called ball
+
+- **Keep** a ball that's on its way back by pressing its entry in the list, which then says "Keep",
+  or by K. It counts on the nearest beat. It's free, throws nothing, doesn't hold up the next throw
+  and gives back no drop.
+- **A kept ball is as if it had never been called.** It has the same drum, beats, hands and place in
+  the list, misses no strike, and is in the encore and the link. No other ball changes. Any ball can
+  be called at once, even the same one.
+- **There's no keeping** during a pause, from the beat of the last catch, after the show's end, or
+  once a ball has joined that the kept one would ever clash with. It isn't offered then, and trying
+  does nothing.
+- **A double click or double tap** on an entry is one press. So it just calls a ball, or just keeps
+  one that's on its way back.
 
 ## Limits
 
