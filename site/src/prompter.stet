@@ -72,6 +72,9 @@ fn advice(show: Show, marked: Throw?) -> Text {
     (1, true) => "Nothing fits in this chorus. Hold the ball, and another arm may make room."
     (2, false) => "{backlog(show)}! Throw one as a light reaches the ring."
     (balls, false) => "{backlog(show)}! Throw {spelled(balls - 1)} as lights reach the ring."
+
+    // It's too soon to announce the finale, since the ball may be kept, or another called after it.
+    (_, true) if show.returning() is not none => "{backlog(show)}, and nothing fits."
     (_, true) => "{backlog(show)}, and nothing fits. {last_resort(show, marked)}"
   }
 }

@@ -49,3 +49,31 @@ test "the advice allows for a ball that will be back in this chorus" {
   show.call(ball)
   expect advice(show, none).starts_with(words)
 }
+
+test "the finale isn't announced while a ball is on its way back" {
+  var show = Show()
+  for (aim, until) in [
+    (Aim { drum: :kick, height: 4 }, 4),
+    (Aim { drum: :hat, height: 2 }, 35),
+    (Aim { drum: :snare, height: 4 }, 126),
+  ] {
+    expect show.throw(aim) is :joined
+    for _ in show.beat..until { show.tick() }
+  }
+
+  show.call(0)
+  for _ in 126..=128 {
+    expect advice(show, none) == "Two balls are waiting, and nothing fits."
+    show.tick()
+  }
+
+  expect advice(show, none) == "The show is over."
+}
+
+test "the finale is announced when nothing fits and no ball can be called" {
+  var show = Show()
+  _ = show.throw(Aim { drum: :hat, height: 2 })
+  for _ in 1..64 { show.tick() }
+  expect show.throw(Aim { drum: :hat, height: 3 }) is :refused(_)
+  expect advice(show, none) == "Two balls are waiting, and nothing fits. This is the finale!"
+}
