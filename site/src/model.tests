@@ -73,6 +73,17 @@ fn Model.call(edit self, ball: Int) {
   if @can_call() { @air[ball].is_called = true }
 }
 
+// A ball that went on past its last catch mustn't ever share a hand with another.
+fn Model.can_keep(self) -> Bool {
+  ball = @air.first_where(it => it.is_called) else return false
+  not @is_over and @air.all(other => other.is_called or first_clash(ball, other) is none)
+}
+
+fn Model.keep(edit self) {
+  if not @can_keep() { return }
+  for edit ball in @air { ball.is_called = false }
+}
+
 fn Model.tick(edit self) {
   if @is_over or @air.is_empty() { return }
   if @beat == @last_beat {
@@ -129,6 +140,7 @@ fn expect_same(show: Show, model: Model) {
   expect (show.beat, show.arms, show.waiting, show.drops, show.applause)
     == (model.beat, model.arms, model.waiting, model.drops, model.applause)
   expect (show.ending is not none) == model.is_over and show.can_call() == model.can_call()
+  expect show.can_keep() == model.can_keep()
   expect show.pattern.throws.map(throw => (throw.drum, Int(throw.height), throw.is_called()))
     == model.air.map(ball => (ball.drum, ball.height, ball.is_called))
   if model.is_over { return }
@@ -148,7 +160,7 @@ fn expect_same(show: Show, model: Model) {
 }
 
 // Throws at random would soon end the show, so most of them wait for a light.
-type Move = throw(Aim) | throw_on_light(Drum, u8) | call(u8) | take_hint | wait(u8)
+type Move = throw(Aim) | throw_on_light(Drum, u8) | call(u8) | take_hint | keep(u8) | wait(u8)
 
 test "a show agrees with the model, move by move" (moves: List<Move>, seed: u8) {
   set_time_limit(2m)
@@ -167,6 +179,7 @@ test "a show agrees with the model, move by move" (moves: List<Move>, seed: u8) 
       }
       :call(choice) => called = Int(choice) % model.air.size
       :take_hint => called = model.hint()
+      :keep(choice) => beats = Int(choice) % 4
       :wait(choice) => beats = Int(choice) % 32
     }
 
@@ -185,7 +198,38 @@ test "a show agrees with the model, move by move" (moves: List<Move>, seed: u8) 
       model.call(ball)
     }
 
+    if move is :keep(_) {
+      show.keep()
+      model.keep()
+    }
+
     expect_same(show, model)
     if model.is_over { return }
   }
+}
+
+// Random moves seldom fit a throw between a call and its last catch.
+test "a ball is kept just when the model keeps it, whatever was thrown since its call" {
+  set_time_limit(2m)
+  var show = Show(), model = Model {}
+  (ball, called_on) = (each(0, 1), each(33..41))
+  for (height, beat) in [(4, 1), (2, 4), (each(2..=8), called_on)] {
+    for _ in model.beat..beat {
+      show.tick()
+      model.tick()
+    }
+
+    if beat == called_on {
+      show.call(ball)
+      model.call(ball)
+    }
+
+    _ = show.throw(Aim { drum: :bell, height })
+    _ = model.throw(Aim { drum: :bell, height })
+  }
+
+  expect_same(show, model)
+  show.keep()
+  model.keep()
+  expect_same(show, model)
 }

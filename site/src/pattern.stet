@@ -52,6 +52,26 @@ pub spec fn is_call(earlier: [Throw], later: [Throw], ball: Int, beat: Int) -> B
     and every other in 0..later.size { other == ball or later[other] == earlier[other] }
 }
 
+// Whether a ball's round could be endless. One that was thrown after a call may have taken its
+// room.
+pub fn Pattern.has_room_to_keep(self, ball: Int) -> Bool {
+  require 0 <= ball < @throws.size
+
+  kept = @throws[ball].kept()
+  for place, other in @throws {
+    if place != ball and kept.clashes_with(other) { return false }
+  }
+
+  true
+}
+
+// Takes away a ball's last catch.
+pub fn Pattern.keep(edit self, ball: Int) {
+  require 0 <= ball < @throws.size and @has_room_to_keep(ball)
+
+  @throws[ball] = @throws[ball].kept()
+}
+
 pub fn Pattern.remove(edit self, ball: Int) {
   require 0 <= ball < @throws.size
   claim @throws == (old @throws)[..ball] + (old @throws)[ball + 1..]

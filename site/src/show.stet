@@ -90,7 +90,7 @@ pub fn Show.lasting_pattern(self) -> Pattern {
 }
 
 // How many balls will be waiting on a beat, apart from any that a new chorus brings, if none is
-// thrown or called before then.
+// thrown, called or kept before then.
 pub fn Show.waiting_on(self, beat: Int) -> Int {
   is_back = @returning() is some(throw) and throw.last_catch is some(last) and last <= beat
   if is_back { @waiting + 1 } else { @waiting }
@@ -175,6 +175,18 @@ pub fn Show.call(edit self, ball: Int) {
   @called = ball
 }
 
+pub fn Show.can_keep(self) -> Bool {
+  @ending is none and @called is some(ball) and @pattern.has_room_to_keep(ball)
+}
+
+// Takes back the call of the ball that's on its way back, if it can be kept.
+pub fn Show.keep(edit self) {
+  ball = @called else return
+  if not @can_keep() { return }
+  @pattern.keep(ball)
+  @called = none
+}
+
 // Moves on to the next beat, takes in a called ball that's caught on it, and applauds its strikes.
 pub fn Show.tick(edit self) {
   // A ball leaves the pattern on the beat of its last catch, and no other ball changes.
@@ -249,8 +261,8 @@ pub fn Show.hurry(edit self) {
   @next_chorus_on = @beat + 1 + (@next_chorus_on - @beat - 1) % bar_beats
 }
 
-// Whether a throw on a beat of this chorus or the next would join, if nothing is thrown or called
-// before then. The claims of `throw` and `tick` hold this definition to what really happens.
+// Whether a throw on a beat of this chorus or the next would join, if nothing is thrown, called or
+// kept before then. The claims of `throw` and `tick` hold this definition to what really happens.
 pub spec fn Show.fits(self, aim: Aim, beat: Int) -> Bool {
   added = if beat < @next_chorus_on { 0 } else { 1 }
   hands = HandCount.of(@arms + added) else return false

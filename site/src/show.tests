@@ -183,3 +183,73 @@ test "a link leaves out a ball that was on its way back when the show ended" {
     == :refused(Refusal { beat: 41, hand: 1, ball: 0, drum: :kick })
   expect show.ending == :too_many_drops and link.encode(show.lasting_pattern()) == "hat.2.2.4"
 }
+
+fn Show.keep_on(edit self, beat: Int) {
+  @play_to(beat)
+  @keep()
+}
+
+test "a kept ball misses no strike, and the show goes on as if it hadn't been called" {
+  var show = opening(), uncalled = opening()
+  show.call_on(6, :kick)
+  expect show.listen_to(8, :kick) == [8]
+  show.keep()
+  expect show.listen_to(13, :kick) == [12] and show.applause == 15
+  expect show.listen_to(16, :kick) == [16]
+  uncalled.play_to(16)
+  expect show == uncalled
+}
+
+test "it's too late to keep a ball on the beat of its last catch" {
+  var show = opening()
+  show.call_on(6, :kick)
+  show.keep_on(9)
+  expect show.waiting == 1 and not show.can_keep()
+  show.play_to(13)
+  expect show.applause == 10
+}
+
+test "any ball can be called on the beat that one is kept" {
+  (drum, back_on) = each((Drum.kick, 13), (Drum.hat, 12))
+  var show = opening()
+  show.call_on(9, :kick)
+  show.keep_on(10)
+  show.call_on(10, drum)
+  expect show.returning()?.drum == drum and show.returning()?.last_catch == back_on
+}
+
+test "keeping gives back no drop, and doesn't hold up the next throw" {
+  snare = Aim { drum: :snare, height: 4 }
+  var show = opening()
+  show.call_on(33, :kick)
+  expect show.throw(snare) is :refused(_)
+  show.keep_on(34)
+  expect show.drops == 1 and show.returning() is none
+  show.play_to(35)
+  expect show.throw(snare) is :joined
+}
+
+test "a ball can't be kept once a throw has taken its room, and is caught just once more" {
+  var show = opening()
+  show.call_on(33, :kick)
+  show.play_to(35)
+  expect show.can_keep()
+
+  // Hand 1 would catch both this and the kick on beat 65.
+  expect show.throw(Aim { drum: :snare, height: 6 }) is :joined
+  expect not show.can_keep()
+  show.keep()
+  expect show.listen_to(64, :kick) == [36] and show.waiting == 1
+}
+
+test "a ball can be kept on a show's last beat, and not once the show has ended" {
+  var show = opening()
+  show.play_to(35)
+  _ = show.throw(Aim { drum: :snare, height: 4 })
+  show.call_on(126, :kick)
+  (beat, pattern) =
+    each((128, "kick.4.2.1_hat.2.2.4_snare.4.3.35"), (129, "hat.2.2.4_snare.4.3.35"))
+  show.keep_on(beat)
+  show.play_to(129)
+  expect (show.beat, show.applause) == (128, 233) and link.encode(show.lasting_pattern()) == pattern
+}

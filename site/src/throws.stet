@@ -70,6 +70,9 @@ pub fn Throw.called_on(self, beat: Int) -> Throw {
   Throw { ..self, last_catch: beat + @height - (beat - @start) % @height }
 }
 
+// The same throw, with its round endless again.
+pub fn Throw.kept(self) -> Throw { Throw { ..self, last_catch: none } }
+
 // `called` is caught just as `throw` is up to its first catch after `beat`, and never again.
 pub spec fn is_called_on(throw: Throw, called: Throw, beat: Int) -> Bool {
   last = called.last_catch else return false
