@@ -2,8 +2,8 @@
 import test_tabs { BrowserTab, becomes_true, css, wait }
 import ./app
 import ./playing {
-  SilentSpeaker, aim, dots, figures, news, position, start_show, throw, throw_kick_and_hat,
-  wait_for_beat,
+  SilentSpeaker, advice, aim, called, dots, figures, is_offered, listed, marked, news, opening_to,
+  position, start_show, throw, throw_kick_and_hat, wait_for_beat,
 }
 import ./speaker { Speaker }
 
@@ -11,19 +11,6 @@ with test_tabs, Speaker = SilentSpeaker {}
 
 const kick = "Call back the kick at height 4"
 const hat = "Call back the hi-hat at height 2"
-
-fn opening_to(beat: Int) -> BrowserTab {
-  tab = start_show()
-  throw_kick_and_hat(tab)
-  wait_for_beat(tab, beat)
-  tab
-}
-
-fn listed(tab: BrowserTab) -> List<Text> { tab.texts(css(".roster li")) }
-
-fn called(tab: BrowserTab) -> List<Text> { tab.texts(css(".roster .called")) }
-
-fn is_offered(tab: BrowserTab, ball: Str) -> Bool { tab.attribute(ball, "aria-disabled") != "true" }
 
 test "a called ball is heard once more, and can then be thrown at another drum" {
   set_time_limit(120s)
@@ -128,8 +115,6 @@ test "a refusal still names a ball that has since come back" {
   expect tab.count(css(".returning")) == 0
 }
 
-fn advice(tab: BrowserTab) -> Text { tab.texts(css(".advice")).join("") }
-
 test "a ball that will be back before the chorus ends brings the curtain at once" {
   set_time_limit(120s)
   tab = opening_to(62)
@@ -182,8 +167,6 @@ test "the encore and the link leave out a ball that was on its way back" {
     == "hat hat hat hat hat"
   expect tab.count(css(".juggled")) == 1
 }
-
-fn marked(tab: BrowserTab) -> List<Text> { tab.texts(css(".roster .marked")) }
 
 test "the marked ball saves a show, which ends later with four waiting" {
   set_time_limit(5m)

@@ -11,17 +11,24 @@ fn join(edit show: Show, beat: Int, drum: Drum, height: Height) {
   expect show.throw(Aim { drum, height }) is :joined
 }
 
+fn count_lights(show: Show) -> Int {
+  var count = 0
+  for beat in show.beat..show.next_chorus_on {
+    for height in 2..=8 {
+      if show.is_open(height, beat) { count += 1 }
+    }
+  }
+
+  count
+}
+
 // The lights that each ball's call would leave, found by making it.
 fn lights_by_trying(show: Show) -> List<Int> {
   var counts = List.filled(show.pattern.throws.size, 0)
   for ball in 0..counts.size {
     var trial = copy show
     trial.call(ball)
-    for beat in show.beat..show.next_chorus_on {
-      for height in 2..=8 {
-        if trial.is_open(height, beat) { counts[ball] += 1 }
-      }
-    }
+    counts[ball] = count_lights(trial)
   }
 
   counts
@@ -56,6 +63,18 @@ test "the hint saves a show, which ends a chorus later with four waiting" {
   play_to(edit show, 200)
   expect (show.beat, show.applause, show.waiting) == (160, 239, 4)
   expect link.encode(show.lasting_pattern()) == "conga.6.5.98_bell.6.5.100"
+}
+
+test "keeping the marked ball puts out the lights that its call lit, and marks it again" {
+  var show = Show()
+  join(edit show, 1, :kick, 4)
+  join(edit show, 4, :hat, 2)
+  join(edit show, 35, :snare, 4)
+  play_to(edit show, 97)
+  show.call(1)
+  expect count_lights(show) == 64 and best_call(show) is none
+  show.keep()
+  expect count_lights(show) == 0 and best_call(show) == 1
 }
 
 test "with 68 balls, the hint is the oldest of the best calls, even when none leaves a light" {

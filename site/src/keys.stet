@@ -5,7 +5,7 @@ import ./kit { Drum }
 import ./show { Aim }
 import ./throws { highest, lowest }
 
-pub type Order = left | right | higher | lower | throw | call | hurry | pause | mute
+pub type Order = left | right | higher | lower | throw | call | keep | hurry | pause | mute
 
 const playing_commands: List<Command<Order>> = [
   Command { id: Order.left, label: "Aim one drum left", keys: "left" },
@@ -14,6 +14,7 @@ const playing_commands: List<Command<Order>> = [
   Command { id: Order.lower, label: "Aim lower", keys: "down" },
   Command { id: Order.throw, label: "Throw", keys: "space" },
   Command { id: Order.call, label: "Call the marked ball", keys: "b" },
+  Command { id: Order.keep, label: "Keep the called ball", keys: "k" },
   Command { id: Order.hurry, label: "Next chorus", keys: "n" },
 ]
 
@@ -40,6 +41,7 @@ pub fn press(event: KeyEvent) {
     :lower => nudge(0, -1)
     _ if event.repeat => {}
     :call => game.call_marked()
+    :keep => game.keep()
     :hurry => game.hurry()
     :pause => if game.is_paused { game.resume() } else { game.pause() }
     :mute => game.toggle_mute()

@@ -51,6 +51,23 @@ pub fn throw_kick_and_hat(tab: BrowserTab) {
   throw(tab, :hat, 2)
 }
 
+pub fn opening_to(beat: Int) -> BrowserTab {
+  tab = start_show()
+  throw_kick_and_hat(tab)
+  wait_for_beat(tab, beat)
+  tab
+}
+
+pub fn listed(tab: BrowserTab) -> List<Text> { tab.texts(css(".roster li")) }
+
+pub fn called(tab: BrowserTab) -> List<Text> { tab.texts(css(".roster .called")) }
+
+pub fn is_offered(tab: BrowserTab, ball: Str) -> Bool { tab.attribute(ball, "aria-disabled") != "true" }
+
+pub fn advice(tab: BrowserTab) -> Text { tab.texts(css(".advice")).join("") }
+
+pub fn marked(tab: BrowserTab) -> List<Text> { tab.texts(css(".roster .marked")) }
+
 // Throws a kick on beat 1, and then three balls that can't fit. The kick is struck on 4 and 8.
 pub fn drop_three(tab: BrowserTab) {
   throw(tab, :kick, 4)

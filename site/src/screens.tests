@@ -87,6 +87,17 @@ test "the stage keeps still in every window, whatever is said under it" {
   }
 }
 
+test "the chorus line's label stays clear of the gate's" {
+  set_time_limit(120s)
+  tab = start_show()
+  throw(tab, :kick, 4)
+  tab.press("n")
+  wait_for_beat(tab, 3)
+  wait(250ms)
+  label = tab.bounding_box(css(".chorus text", text: "Chorus 2"))
+  expect not label.overlaps(tab.bounding_box(css(".staff > text", text: "Now")))
+}
+
 test "a phone on its side can play again" {
   set_time_limit(120s)
   tab = start_show_on(true)

@@ -7,6 +7,10 @@ import ./throws { Height, highest, lowest }
 
 const gate_x = 112.0
 const beat_width = 44.0
+
+// The chorus line's label stops this far from the gate, so that it doesn't run into "Now".
+const label_clearance = 72.0
+
 const top = line_y(highest) - line_gap / 2.0
 const bottom = line_y(lowest) + line_gap / 2.0
 
@@ -29,7 +33,7 @@ pub view Staff(scene: Scene) {
     <text x="44" y={bottom + 20.0}>"Beats"</text>
     <g class="coming" transform="translate({gate_x + (F64(@beat) - scene.now) * beat_width} 0)">
       for height in lowest..=highest { <Lights height={height} beats={@beats}/> }
-      <ChorusLine beats={@beats}/>
+      <ChorusLine beats={@beats} now={scene.now}/>
     </g>
     <circle class="sight" class.open={@is_open} cx={gate_x} cy={line_y(game.aim.height)} r="20"/>
   </g>
@@ -61,17 +65,19 @@ view Lights(height: Height, beats: Int) {
   </g>
 }
 
-view ChorusLine(beats: Int) {
+view ChorusLine(beats: Int, now: F64) {
   ahead = game.performance.next_chorus_on - game.performance.beat
 
   if ahead >= beats { return }
 
   is_last = game.performance.is_overloaded()
+  from_gate = (F64(game.performance.next_chorus_on) - 0.5 - now) * beat_width
 
   <g class="chorus" class.last={is_last} transform="translate({(F64(ahead) - 0.5) * beat_width} 0)">
     <path d="M-3 {top} V{bottom} M3 {top} V{bottom}"/>
-    if ahead > 2 {
-      <text y={bottom + 20.0}>
+    // Keeping a ball can lift the curtain as late as the chorus's last beat but one.
+    if ahead > 1 {
+      <text x={max(label_clearance - from_gate, 0.0)} y={bottom + 20.0}>
         if is_last { "Curtain!" } else { "Chorus {game.performance.chorus + 1}" }
       </text>
     }

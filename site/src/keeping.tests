@@ -1,0 +1,112 @@
+// Keeping a ball that was called, on the page.
+import test_tabs { BrowserTab, css, wait }
+import ./app
+import ./playing {
+  SilentSpeaker, advice, called, figures, listed, marked, news, opening_to, throw, wait_for_beat,
+}
+import ./speaker { Speaker }
+
+with test_tabs, Speaker = SilentSpeaker {}
+
+const kick = "Call back the kick at height 4"
+const hat = "Call back the hi-hat at height 2"
+
+// A beat of the first chorus lasts 400 ms, and the first strike is on beat 4.
+fn kicks_heard() -> List<Text> {
+  first = Speaker.play.calls[0].args.at
+  Speaker.play.calls
+    .filter(call => call.args.strike.drum == :kick)
+    .map(call => (4.0 + (call.args.at - first) / 400.0).to_fixed(1))
+}
+
+fn link(tab: BrowserTab) -> Text? {
+  tab.click("Copy link")
+  (try tab.copied()).cut('=').1
+}
+
+test "a ball can be called on the beat that another is kept" {
+  tab = opening_to(9)
+  tab.click(kick)
+  expect tab.texts(css(".returning")) == ["Kick 4 is coming back on beat 13."]
+  wait_for_beat(tab, 10)
+  tab.press("k")
+  tab.click(hat)
+  wait_for_beat(tab, 12)
+  expect tab.count(css(".waiting")) == 1 and listed(tab) == ["Kick 4"]
+  expect figures(tab).has("Applause 12")
+  wait(300ms)
+  expect kicks_heard() == ["4.0", "8.0", "12.0"]
+}
+
+test "keeping a ball lifts the curtain at once" {
+  set_time_limit(120s)
+  tab = opening_to(62)
+  tab.click(hat)
+  wait_for_beat(tab, 63)
+  expect tab.texts(css(".chorus")) == ["Curtain!"] and news(tab) == "Hi-hat was called back."
+  tab.press("k")
+  expect tab.texts(css(".chorus")) == ["Chorus 3"]
+  expect news(tab) == "Hi-hat joins in, every 2 beats." and tab.count(css(".returning")) == 0
+  wait_for_beat(tab, 65)
+  expect figures(tab).has("Chorus 3") and figures(tab).has("Applause 93")
+  expect tab.count(css(".waiting")) == 2
+}
+
+test "keeping gives back no drop, and the player can hurry or throw at once" {
+  set_time_limit(120s)
+  tab = opening_to(33)
+  tab.click(kick)
+  throw(tab, :snare, 4)
+  wait_for_beat(tab, 34)
+  expect news(tab).starts_with("Refused!") and not tab.is_visible("Next chorus")
+  tab.press("k")
+  expect figures(tab).has("Drops 1 of 3") and tab.is_enabled("Next chorus")
+  wait_for_beat(tab, 35)
+  tab.press("space")
+  expect news(tab) == "Snare joins in, every 4 beats."
+}
+
+test "a kept ball has its old place, and the hint, the lights and the link allow for it" {
+  set_time_limit(5m)
+  tab = opening_to(33)
+  tab.click(kick)
+  wait_for_beat(tab, 35)
+  throw(tab, :snare, 4)
+  wait_for_beat(tab, 36)
+  tab.press("k")
+  expect listed(tab) == ["Kick 4", "Hi-hat 2", "Snare 4"] and called(tab).is_empty()
+
+  wait_for_beat(tab, 97)
+  stuck = "Two balls are waiting, and nothing fits. Call back the hi-hat at height 2."
+  expect figures(tab).has("Applause 171") and advice(tab) == stuck and marked(tab) == ["Hi-hat 2 B"]
+  tab.press("b")
+  expect tab.count(css(".lights circle")) > 0 and marked(tab).is_empty()
+  tab.press("k")
+  expect tab.count(css(".lights circle")) == 0
+  expect advice(tab) == stuck and marked(tab) == ["Hi-hat 2 B"]
+
+  wait(15s)
+  expect figures(tab).has("Beat 128") and figures(tab).has("Applause 233")
+  expect link(tab) == "kick.4.2.1_hat.2.2.4_snare.4.3.35"
+}
+
+test "the finale isn't announced while a ball is on its way back, and the encore has a kept one" {
+  set_time_limit(5m)
+  tab = opening_to(35)
+  throw(tab, :snare, 4)
+  wait_for_beat(tab, 126)
+  tab.click(kick)
+  expect tab.texts(css(".prompter p"))[1..]
+    == ["Two balls are waiting, and nothing fits.", "Kick 4 is coming back on beat 129."]
+  wait_for_beat(tab, 127)
+  (is_kept, balls, pattern) =
+    each((false, 2, "hat.2.2.4_snare.4.3.35"), (true, 3, "kick.4.2.1_hat.2.2.4_snare.4.3.35"))
+  if is_kept { tab.press("k") }
+  wait(3s)
+
+  // This comes too late to make a difference.
+  tab.press("k")
+  expect figures(tab).has("Beat 128") and link(tab) == pattern
+  tab.click("Encore")
+  expect tab.count(css(".juggled")) == balls
+}
