@@ -49,7 +49,7 @@ pub live is_playing = not @is_in_lobby and @performance.ending is none
 pub live takes_throws = @is_playing and not @is_paused
 pub live can_pause = @takes_throws and @performance.is_under_way()
 pub live can_call = @takes_throws and @performance.can_call()
-live can_keep = @takes_throws and @performance.can_keep()
+pub live can_keep = @takes_throws and @performance.can_keep()
 live is_audible = not @is_muted and (@is_listening or not @is_in_lobby)
 
 // The last beat is played out before the drummer lets everything fall.

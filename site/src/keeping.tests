@@ -2,7 +2,8 @@
 import test_tabs { BrowserTab, css, wait }
 import ./app
 import ./playing {
-  SilentSpeaker, advice, called, figures, listed, marked, news, opening_to, throw, wait_for_beat,
+  SilentSpeaker, advice, aim, called, dots, figures, is_offered, listed, marked, news, opening_to,
+  throw, wait_for_beat,
 }
 import ./speaker { Speaker }
 
@@ -10,6 +11,7 @@ with test_tabs, Speaker = SilentSpeaker {}
 
 const kick = "Call back the kick at height 4"
 const hat = "Call back the hi-hat at height 2"
+const keep_kick = "Keep the kick at height 4"
 
 // A beat of the first chorus lasts 400 ms, and the first strike is on beat 4.
 fn kicks_heard() -> List<Text> {
@@ -22,6 +24,105 @@ fn kicks_heard() -> List<Text> {
 fn link(tab: BrowserTab) -> Text? {
   tab.click("Copy link")
   (try tab.copied()).cut('=').1
+}
+
+test "pressing a called ball's entry keeps it, and it misses no strike" {
+  set_time_limit(120s)
+  tab = opening_to(6)
+  tab.click(kick)
+  wait_for_beat(tab, 8)
+  expect listed(tab) == ["Keep Kick 4 K", "Hi-hat 2"]
+  expect is_offered(tab, keep_kick) and not is_offered(tab, hat)
+  tab.click(keep_kick)
+  expect tab.count(css(".called, .keeps, .returning")) == 0
+  expect is_offered(tab, kick) and is_offered(tab, hat)
+  expect dots(tab, ".caught .tone-kick", 2) == [9, 17, 25, 33]
+  wait_for_beat(tab, 9)
+  expect tab.count(css(".waiting")) == 0 and figures(tab).has("Per strike +2")
+  expect listed(tab) == ["Kick 4", "Hi-hat 2"]
+  wait_for_beat(tab, 13)
+  expect figures(tab).has("Applause 15")
+  wait_for_beat(tab, 17)
+  expect kicks_heard() == ["4.0", "8.0", "12.0", "16.0"]
+}
+
+fn expect_no_keeping(tab: BrowserTab) {
+  expect listed(tab)[0] == "Kick 4" and not is_offered(tab, kick)
+  tab.press("k")
+  tab.fire_event(kick, "click")
+  expect called(tab) == ["Kick 4"]
+}
+
+test "a double click just calls a ball, which can't be kept during a pause or once it's back" {
+  tab = opening_to(6)
+  tab.double_click(kick)
+  wait_for_beat(tab, 7)
+  expect is_offered(tab, keep_kick)
+  tab.press("p")
+  expect_no_keeping(tab)
+  tab.press("p")
+  expect is_offered(tab, keep_kick)
+  wait_for_beat(tab, 9)
+  tab.press("k")
+  expect tab.count(css(".waiting")) == 1 and listed(tab) == ["Hi-hat 2"]
+  wait_for_beat(tab, 13)
+  expect figures(tab).has("Applause 10")
+}
+
+test "keeping is no longer offered once a throw has taken the ball's room" {
+  set_time_limit(120s)
+  tab = opening_to(33)
+  tab.click(kick)
+  wait_for_beat(tab, 35)
+  expect is_offered(tab, keep_kick)
+  throw(tab, :snare, 6)
+  expect_no_keeping(tab)
+  wait_for_beat(tab, 37)
+  expect listed(tab) == ["Hi-hat 2", "Snare 6"] and figures(tab).has("Drops 0 of 3")
+}
+
+type Means = mouse | double_click | finger | enter | space | k
+
+test "keeping by any means throws nothing, and the space bar then throws at once" {
+  set_time_limit(120s)
+  tab = opening_to(4)
+  tab.press("n")
+  wait_for_beat(tab, 5)
+  tab.click(kick)
+  wait_for_beat(tab, 7)
+  aim(tab, :snare, 4)
+  means = each(Means.mouse, Means.double_click, Means.finger, Means.enter, Means.space, Means.k)
+  match means {
+    :mouse => tab.click(keep_kick)
+    :double_click => tab.double_click(keep_kick)
+    :finger => tab.tap(keep_kick)
+    :enter | :space | :k => {
+      tab.press("tab")
+      tab.press(means.name)
+    }
+  }
+
+  expect listed(tab) == ["Kick 4", "Hi-hat 2"] and called(tab).is_empty()
+  expect figures(tab).has("Drops 0 of 3")
+  tab.press("space")
+  expect news(tab) == "Snare joins in, every 4 beats."
+}
+
+test "a ball can be called, kept and called again on one beat" {
+  tab = opening_to(6)
+  for entry in [kick, keep_kick, kick] { tab.click(entry) }
+  expect tab.texts(css(".returning")) == ["Kick 4 is coming back on beat 9."]
+}
+
+test "keeping a ball puts its clash back on the chart" {
+  tab = opening_to(4)
+  tab.press("n")
+  wait_for_beat(tab, 9)
+  throw(tab, :snare, 8)
+  tab.click(kick)
+  expect tab.count(css(".clash")) == 0
+  tab.click(keep_kick)
+  expect tab.count(css(".clash")) == 1
 }
 
 test "a ball can be called on the beat that another is kept" {

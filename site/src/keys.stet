@@ -49,7 +49,7 @@ pub fn press(event: KeyEvent) {
   }
 }
 
-// On a button that calls a ball, the space bar presses the button and doesn't throw.
+// On a button that calls or keeps a ball, the space bar presses the button and doesn't throw.
 pub fn press_on_call_button(event: KeyEvent) {
   if event.key == " " and not event.repeat { event.stop_propagation() }
 

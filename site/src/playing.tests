@@ -60,7 +60,7 @@ pub fn opening_to(beat: Int) -> BrowserTab {
 
 pub fn listed(tab: BrowserTab) -> List<Text> { tab.texts(css(".roster li")) }
 
-pub fn called(tab: BrowserTab) -> List<Text> { tab.texts(css(".roster .called")) }
+pub fn called(tab: BrowserTab) -> List<Text> { tab.texts(css(".roster .called .name")) }
 
 pub fn is_offered(tab: BrowserTab, ball: Str) -> Bool { tab.attribute(ball, "aria-disabled") != "true" }
 

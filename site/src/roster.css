@@ -33,6 +33,14 @@ button[aria-disabled="true"] { opacity: 0.55 }
 button.marked { box-shadow: 0 0 0 2px var(--gold) }
 button.called::before { border-style: dotted; background: none }
 
+.name { display: flex; gap: inherit }
+
+/* The offer goes over the name, so that a call moves nothing in the list. */
+button.keeps { box-shadow: 0 0 0 2px var(--tone) }
+.offer { position: absolute; left: 1.75rem; translate: 0 -0.45rem; color: var(--tone); font-weight: 700; line-height: 1 }
+.keeps .name { translate: 0 0.45rem }
+.keeps kbd { background: var(--tone) }
+
 /* The mark can move on every beat, so it covers the dot and takes no room. */
 kbd { position: absolute; left: 0.45rem; width: 1.1rem; padding: 0; border: none; background: var(--gold); color: var(--ink); font-weight: 700; text-align: center }
 

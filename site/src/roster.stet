@@ -1,4 +1,4 @@
-// The list of the balls in the air, from which one can be called back.
+// The list of the balls in the air, from which one can be called back, and then kept.
 import ./game
 import ./keys
 import ./throws { Throw }
@@ -16,23 +16,32 @@ pub view Roster() {
 
 // This isn't `disabled` when there's no calling, so that the keyboard can still reach it.
 view Entry(throw: Throw) {
+  live keeps = throw.is_called() and game.can_keep
+
+  fn press() {
+    if @keeps { game.keep() } else { game.call(throw) }
+  }
+
   <button
     class="plain tone-{throw.drum.name}"
     class.called={throw.is_called()}
     class.marked={game.marked == throw}
-    aria-label="Call back {name_of(throw)}"
-    aria-disabled={not game.can_call}
+    class.keeps={@keeps}
+    aria-label="{if @keeps { "Keep" } else { "Call back" }} {name_of(throw)}"
+    aria-disabled={not (game.can_call or @keeps)}
     on.pointerenter={game.single_out(throw)}
     on.pointerleave={game.stop_singling_out(throw)}
     on.focus={game.single_out(throw)}
     on.blur={game.stop_singling_out(throw)}
     // By the second click of a double click, another ball may have taken this one's place.
-    on.click={if event.click_count < 2 { game.call(throw) }}
+    on.click={if event.click_count < 2 { press() }}
     // A pointer leaves the focus where it is, so that the space bar still throws.
     on.mousedown={event.prevent_default()}
     on.keydown={keys.press_on_call_button(event)}
   >
-    "{throw.drum.label} "<b>"{throw.height}"</b>
+    if @keeps { <span class="offer">"Keep"</span> }
+    <span class="name">"{throw.drum.label} "<b>"{throw.height}"</b></span>
+    if @keeps { <kbd>"K"</kbd> }
     if game.marked == throw { <kbd>"B"</kbd> }
   </button>
 }

@@ -191,3 +191,19 @@ test "a hint or a call moves neither the stage nor the list" {
   tab.tap("Call it back")
   expect tab.count(css(".returning")) == 1 and stages(tab) == first
 }
+
+test "the offer to keep a ball fits its entry, and moves nothing in the list" {
+  set_time_limit(5m)
+  tab = start_show_on(each(false, true))
+  throw(tab, :bell, 4)
+  wait_for_beat(tab, 4)
+  throw(tab, :hat, 2)
+  for (width, height) in windows {
+    tab.resize(width, height)
+    entries = tab.bounding_boxes(css(".roster button"))
+    tab.click("Call back the bell at height 4")
+    expect tab.bounding_boxes(css(".roster button")) == entries
+    expect_inside(tab, ".offer", ".keeps")
+    tab.click("Keep the bell at height 4")
+  }
+}
