@@ -69,6 +69,47 @@ test "a double click just calls a ball, which can't be kept during a pause or on
   expect figures(tab).has("Applause 10")
 }
 
+test "a double tap just calls a ball, and a later one just keeps it" {
+  set_time_limit(120s)
+  tab = opening_to(5)
+  gap = each(0ms, 300ms)
+  tab.tap(kick)
+  wait(gap)
+  tab.tap(keep_kick)
+  expect called(tab) == ["Kick 4"]
+  wait(400ms)
+  tab.tap(keep_kick)
+  wait(gap)
+  tab.tap(kick)
+  expect called(tab).is_empty()
+
+  // A key isn't part of a double tap, and nor is a tap on another ball.
+  tab.press_in(kick, "enter")
+  expect called(tab) == ["Kick 4"]
+  tab.press("k")
+  tab.tap(hat)
+  expect called(tab) == ["Hi-hat 2"]
+
+  // Once K has kept a ball, the next tap calls it, however soon it comes.
+  tab.press("k")
+  tab.tap(hat)
+  expect called(tab) == ["Hi-hat 2"]
+}
+
+test "a double tap doesn't call the ball that moves under the finger" {
+  set_time_limit(120s)
+  tab = opening_to(4)
+  tab.press("n")
+  wait_for_beat(tab, 7)
+  throw(tab, :snare, 4)
+  wait_for_beat(tab, 8)
+  wait(200ms)
+  tab.tap(kick)
+  wait_for_beat(tab, 9)
+  tab.tap(hat)
+  expect listed(tab) == ["Hi-hat 2", "Snare 4"] and is_offered(tab, hat)
+}
+
 test "keeping is no longer offered once a throw has taken the ball's room" {
   set_time_limit(120s)
   tab = opening_to(33)

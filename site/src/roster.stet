@@ -4,6 +4,11 @@ import ./keys
 import ./throws { Throw }
 import ./words { name_of }
 
+const double_tap_ms = 350.0
+
+// When a finger pressed an entry, and whether its ball was on its way back before that.
+data Tap { at: F64, was_called: Bool }
+
 pub view Roster() {
   <div class="roster">
     <h2 id="roster-title">"Call a ball back"</h2>
@@ -16,9 +21,27 @@ pub view Roster() {
 
 // This isn't `disabled` when there's no calling, so that the keyboard can still reach it.
 view Entry(throw: Throw) {
+  var is_touched = false
+  var last_tap: Tap? = none
+
   live keeps = throw.is_called() and game.can_keep
 
-  fn press() {
+  // The second click of a double click would undo the first, or call a ball that has moved here.
+  fn press(click_count: Int, at: F64) {
+    if click_count >= 2 { return }
+
+    // A browser may count both taps of a double tap as first clicks. A key's click has no count.
+    if @is_touched and click_count == 1 {
+      tap = Tap { at, was_called: throw.is_called() }
+      if @last_tap is some(last)
+          and tap.at - last.at < double_tap_ms
+          and tap.was_called != last.was_called {
+        return
+      }
+
+      @last_tap = tap
+    }
+
     if @keeps { game.keep() } else { game.call(throw) }
   }
 
@@ -33,8 +56,8 @@ view Entry(throw: Throw) {
     on.pointerleave={game.stop_singling_out(throw)}
     on.focus={game.single_out(throw)}
     on.blur={game.stop_singling_out(throw)}
-    // By the second click of a double click, another ball may have taken this one's place.
-    on.click={if event.click_count < 2 { press() }}
+    on.pointerdown={@is_touched = event.touch or event.pen}
+    on.click={press(event.click_count, event.time_stamp)}
     // A pointer leaves the focus where it is, so that the space bar still throws.
     on.mousedown={event.prevent_default()}
     on.keydown={keys.press_on_call_button(event)}
