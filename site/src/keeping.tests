@@ -3,7 +3,7 @@ import test_tabs { BrowserTab, css, wait }
 import ./app
 import ./playing {
   SilentSpeaker, advice, aim, called, dots, figures, is_offered, listed, marked, news, opening_to,
-  throw, wait_for_beat,
+  start_show, throw, wait_for_beat,
 }
 import ./speaker { Speaker }
 
@@ -251,4 +251,12 @@ test "the finale isn't announced while a ball is on its way back, and the encore
   expect figures(tab).has("Beat 128") and link(tab) == pattern
   tab.click("Encore")
   expect tab.count(css(".juggled")) == balls
+}
+
+test "the help explains keeping, and lists its key" {
+  tab = start_show()
+  tab.click("How to play")
+  expect tab.has_text(css("dialog ol"), "Keep a called ball.")
+  expect tab.has_text(css("dialog .keys"), "Keep the called ball")
+  expect tab.texts(css("dialog .keys kbd")).has("K")
 }

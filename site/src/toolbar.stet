@@ -83,6 +83,12 @@ view Help(on.close) {
         "for the only ball in the air or with four waiting. If two or more are waiting and nothing "
         "fits, the best ball to call is marked."
       </li>
+      <li>
+        <b>"Keep a called ball. "</b>
+        "If you change your mind before its last catch, press it in the list again, or press K. It "
+        "stays in the pattern as if you’d never called it. Keeping is free, but it’s too late once "
+        "you’ve thrown a ball that it would clash with."
+      </li>
     </ol>
     <shortcuts.Sheet class="keys" commands={keys.all_commands}/>
     <button class="primary" on.click={on.close()}>"Got it"</button>
