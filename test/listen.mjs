@@ -185,3 +185,13 @@ test("a called ball is heard on its way back, and never after", async () => {
     assertStruck(both, [1200, 2000, 2800, 3600, ...more, 5200]);
   }
 });
+
+test("a kept ball misses no strike, however late it's kept", async () => {
+  // The first kick is called on beat 6, and K is pressed late on 8, or on 9, which is too late.
+  for (const [keptAt, more] of [[2940, [4400]], [3100, []]]) {
+    const change = [{ at: 2000, click: "Kick 4" }, { at: keptAt, press: "k" }];
+    const steps = [...throwKick, { at: 800, press: " " }, ...change];
+    const { both } = await studio.record("/", { length: 4800, steps });
+    assertStruck(both, [1200, 2000, 2800, 3600, ...more]);
+  }
+});
