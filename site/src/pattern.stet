@@ -56,6 +56,7 @@ pub spec fn is_call(earlier: [Throw], later: [Throw], ball: Int, beat: Int) -> B
 // room.
 pub fn Pattern.has_room_to_keep(self, ball: Int) -> Bool {
   require 0 <= ball < @throws.size
+  claim result == could_go_on(@throws, ball)
 
   kept = @throws[ball].kept()
   for place, other in @throws {
@@ -63,6 +64,13 @@ pub fn Pattern.has_room_to_keep(self, ball: Int) -> Bool {
   }
 
   true
+}
+
+// With no last catch, this ball would never clash with another.
+pub spec fn could_go_on(throws: [Throw], ball: Int) -> Bool {
+  every other in 0..throws.size {
+    other == ball or never_clash(Throw { ..throws[ball], last_catch: none }, throws[other])
+  }
 }
 
 // Takes away a ball's last catch.

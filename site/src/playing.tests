@@ -62,7 +62,9 @@ pub fn listed(tab: BrowserTab) -> List<Text> { tab.texts(css(".roster li")) }
 
 pub fn called(tab: BrowserTab) -> List<Text> { tab.texts(css(".roster .called .name")) }
 
-pub fn is_offered(tab: BrowserTab, ball: Str) -> Bool { tab.attribute(ball, "aria-disabled") != "true" }
+pub fn is_offered(tab: BrowserTab, ball: Str) -> Bool {
+  tab.attribute(ball, "aria-disabled") != "true"
+}
 
 pub fn advice(tab: BrowserTab) -> Text { tab.texts(css(".advice")).join("") }
 

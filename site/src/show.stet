@@ -1,6 +1,6 @@
 // The rules of a performance, a whole beat at a time.
 import ./kit { Drum }
-import ./pattern { Pattern, Refusal, is_call, is_first_clash }
+import ./pattern { Pattern, Refusal, could_go_on, is_call, is_first_clash }
 import ./throws { HandCount, Height, Throw, highest, lowest, never_clash }
 
 pub const chorus_beats = 32
@@ -176,11 +176,32 @@ pub fn Show.call(edit self, ball: Int) {
 }
 
 pub fn Show.can_keep(self) -> Bool {
+  claim result
+    == (@ending is none and any ball in 0..@pattern.throws.size {
+      @pattern.throws[ball].is_called() and could_go_on(@pattern.throws, ball)
+    })
+
   @ending is none and @called is some(ball) and @pattern.has_room_to_keep(ball)
 }
 
 // Takes back the call of the ball that's on its way back, if it can be kept.
 pub fn Show.keep(edit self) {
+  // Every ball has the drum, beats, hands and place that it had, and none has a last catch.
+  claim if old @can_keep() {
+    @pattern.throws.size == old @pattern.throws.size and every ball in 0..@pattern.throws.size {
+      @pattern.throws[ball] == Throw { ..(old @pattern.throws)[ball], last_catch: none }
+    }
+  } else {
+    identical(self, old self)
+  }
+
+  // It gives back no drop, earns nothing, takes no time and doesn't hold up the next throw.
+  claim identical(self, Show { ..old self, pattern: @pattern, called: @called })
+
+  // Any ball can then be called, and keeping never brings the curtain.
+  claim if old @can_keep() { @can_call() }
+  claim if @is_overloaded() { old @is_overloaded() }
+
   ball = @called else return
   if not @can_keep() { return }
   @pattern.keep(ball)
