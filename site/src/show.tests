@@ -1,4 +1,5 @@
 import ./link
+import ./long_show { long_show }
 
 const kick = Aim { drum: :kick, height: 4 }
 const hat = Aim { drum: :hat, height: 2 }
@@ -252,4 +253,15 @@ test "a ball can be kept on a show's last beat, and not once the show has ended"
   show.keep_on(beat)
   show.play_to(129)
   expect (show.beat, show.applause) == (128, 233) and link.encode(show.lasting_pattern()) == pattern
+}
+
+test "any of 68 balls can be called and kept" {
+  var show = long_show()
+  uncalled = copy show
+  for ball in 0..68 {
+    show.call(ball)
+    expect show.can_keep()
+    show.keep()
+    expect show == uncalled
+  }
 }
