@@ -72,7 +72,8 @@ hand, so a ball's round is also a tune.
   once a ball has joined that the kept one would ever clash with. It isn't offered then, and trying
   does nothing.
 - **A double click or double tap** on an entry is one press. So it just calls a ball, or just keeps
-  one that's on its way back.
+  one that's on its way back. Two taps are a double tap if they come within 350 ms, or if the
+  browser counts them as one.
 
 ## Limits
 
@@ -97,18 +98,25 @@ proof stops, if something that it needs is only tested.
   drop. Its refusal names a real clash, with its hand and the other ball, and there's none on an
   earlier beat. A throw holds up the next ball for two beats at most.
 - **Calls.** The rules allow a call just when the show is on, no ball is on its way back, two or
-  more are in the air and fewer than four are waiting. Any other call does nothing. A called ball is
-  caught exactly once more, by the hand that was due to catch it, and strikes only on the beat
-  before. It leaves the pattern and is waiting from the beat of that catch. A call changes no other
-  ball, no figure and no wait for the next throw, and puts out no light in its chorus. That a pause
-  stops calls, and that a button calls the ball that it names, are only tested.
+  more are in the air and fewer than four are waiting. Any other call does nothing. A called ball that
+  isn't kept is caught exactly once more, by the hand that was due to catch it, and strikes only on
+  the beat before. It leaves the pattern and is waiting from the beat of that catch. A call changes
+  no other ball, no figure and no wait for the next throw, and puts out no light in its chorus. That
+  a pause stops calls, and that a button calls the ball that it names, are only tested.
+- **Keeping.** The rules allow it just when the show is on, a ball is on its way back, and its
+  endless round would clash with no other ball. Otherwise it does nothing. It's always allowed just
+  after a call, and waiting loses it only at the last catch or the show's end. It takes away the
+  ball's last catch, and changes no other ball, no figure and no wait for the next throw. The show
+  is then the same as one with no call, whatever beats and throws came between. A call is allowed
+  at once, and keeping never brings the curtain. That a pause stops it, and that K and the ball's
+  entry do it, are only tested.
 - **The hint.** There is one just when two or more balls are waiting, nothing fits and the rules
   allow a call. No other ball's call would leave more lights in the chorus, and no older ball's as
   many. Marking it, and calling it by B, are only tested.
 - **Lights.** A throw joins on a beat that the rules call open, and on no other. A coming beat, of
   this chorus or the next, stays open or dark until it has passed, unless the player throws,
-  calls or hurries. So does whether the curtain is due at this chorus's end. Drawing the lights and
-  "Curtain!" is only tested.
+  calls, keeps or hurries. So does whether the curtain is due at this chorus's end. Drawing the
+  lights and "Curtain!" is only tested.
 - **"Nothing fits."** The rules call a show stuck just when a ball is waiting, or will be back in
   this chorus, and no throw would join, at any height, on any beat that's left of it. Choosing the
   words is only tested.
@@ -118,7 +126,7 @@ proof stops, if something that it needs is only tested.
 - **Time** never costs a drop. It ends a show when, and only when, a chorus ends with two or more
   balls waiting. That the count keeps up with the clock is only tested.
 - **Applause.** Each beat adds a point for each strike and each different height in the air.
-  Throwing, calling and hurrying add none.
+  Throwing, calling, keeping and hurrying add none.
 - **Hurrying** ends the chorus with the bar, never lengthens it, and changes nothing else. That it
   isn't offered with two or more balls waiting, or one on its way back, is only tested.
 - **Strikes.** The speaker is told to play only the drums that balls strike within the next half
@@ -140,13 +148,13 @@ These are only tested.
 
 - **What's heard.** test/listen.mjs records the built page's audio in Chromium, on a virtual clock.
   It checks each drum's pitch, side, loudness and timing, the silence before a strike, pausing,
-  muting, a called ball, slow frames and an unsteady audio clock. test/crowds.mjs checks up to 128
-  strikes at once. No test uses a real sound card.
-- Random shows with calls agree with a slow model that passes each ball from hand to hand.
+  muting, a called or kept ball, slow frames and an unsteady audio clock. test/crowds.mjs checks up
+  to 128 strikes at once. No test uses a real sound card.
+- Random shows with calls and keeps agree with a slow model that passes each ball from hand to hand.
 - Each drum's samples start at once, stay in range and die away.
 - The words, the chart of catches and the balls' arcs match the pattern.
 - Every waiting ball is drawn. So are a called ball's way back and the ball that's singled out.
-- Calling by mouse, touch or keys throws no ball.
+- Calling or keeping by mouse, touch or keys throws no ball, and a double click or tap is one press.
 - The mouse, touch, keys and best score work. A double click on a card or the help throws no ball,
   and a key that's being held doesn't dismiss a card.
 - In ten sizes of window, from phones up, the stage keeps still and every button can be reached. The
@@ -157,6 +165,7 @@ These are only tested.
 It's all in site/src, apart from the scripts that listen, which are in test/.
 
 - **The rules** are pulse, throws, pattern, show and hint, each built on the one before.
+  second_thoughts proves that keeping a ball undoes its call.
 - **The state** and the clock are in game, and a frame's arithmetic is in timing. layout and scene
   work out where everything is.
 - **The sound** is made in voices, timed by sound_track and played by speaker.
