@@ -98,11 +98,11 @@ proof stops, if something that it needs is only tested.
   drop. Its refusal names a real clash, with its hand and the other ball, and there's none on an
   earlier beat. A throw holds up the next ball for two beats at most.
 - **Calls.** The rules allow a call just when the show is on, no ball is on its way back, two or
-  more are in the air and fewer than four are waiting. Any other call does nothing. A called ball that
-  isn't kept is caught exactly once more, by the hand that was due to catch it, and strikes only on
-  the beat before. It leaves the pattern and is waiting from the beat of that catch. A call changes
-  no other ball, no figure and no wait for the next throw, and puts out no light in its chorus. That
-  a pause stops calls, and that a button calls the ball that it names, are only tested.
+  more are in the air and fewer than four are waiting. Any other call does nothing. A called ball
+  that isn't kept is caught exactly once more, by the hand that was due to catch it, and strikes
+  only on the beat before. It leaves the pattern and is waiting from the beat of that catch. A call
+  changes no other ball, no figure and no wait for the next throw, and puts out no light in its
+  chorus. That a pause stops calls, and that a button calls the ball that it names, are only tested.
 - **Keeping.** The rules allow it just when the show is on, a ball is on its way back, and its
   endless round would clash with no other ball. Otherwise it does nothing. It's always allowed just
   after a call, and waiting loses it only at the last catch or the show's end. It takes away the
