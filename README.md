@@ -79,6 +79,8 @@ hand, so a ball's round is also a tune.
 
 - Only a finished show counts as a best score.
 - A reload loses the show.
+- A show past 128 arms has no link. The longest that a search has found, with no calls, has 68
+  balls. Shows with calls haven't been searched.
 - The newest finger aims, so a brush against the stage throws a ball.
 - The mix stays as it is. Its loudest peaks are rounded off, which roughens many strikes at once.
 - So do the extremes. A link with 128 balls draws at about 30 frames a second with no GPU. A
@@ -86,63 +88,64 @@ hand, so a ball's round is also a tune.
 
 ## The rules that it keeps
 
-These are proved, for every beat of a pattern that never ends. A proof says nothing of a call that
-panics, as one would if a number overflowed, which is checked at run time. Each ends with where its
-proof stops, if something that it needs is only tested.
+These rules are proved, for every beat of a pattern that never ends, except where they say "only
+tested". They share two gaps:
 
-- **Catches.** A hand catches at most one ball on any beat. That includes a pattern that's read from
-  a link. The definitions of a catch and of a strike are tested against examples, and the first also
-  by following balls from hand to hand.
-- **Throws.** A throw joins the pattern, with the drum and height that were aimed at, if and only if
-  none of its catches would ever clash. A refused throw leaves the pattern as it was, and costs one
-  drop. Its refusal names a real clash, with its hand and the other ball, and there's none on an
-  earlier beat. A throw holds up the next ball for two beats at most.
-- **Calls.** The rules allow a call just when the show is on, no ball is on its way back, two or
-  more are in the air and fewer than four are waiting. Any other call does nothing. A called ball
-  that isn't kept is caught exactly once more, by the hand that was due to catch it, and strikes
-  only on the beat before. It leaves the pattern and is waiting from the beat of that catch. A call
-  changes no other ball, no figure and no wait for the next throw, and puts out no light in its
-  chorus. That a pause stops calls, and that a button calls the ball that it names, are only tested.
-- **Keeping.** The rules allow it just when the show is on, a ball is on its way back, and its
-  endless round would clash with no other ball. Otherwise it does nothing. It's always allowed just
-  after a call, and waiting loses it only at the last catch or the show's end. It takes away the
-  ball's last catch, and changes no other ball, no figure and no wait for the next throw. The show
-  is then the same as one with no call, whatever beats and throws came between. A call is allowed
-  at once, and keeping never brings the curtain. That a pause stops it, and that K and the ball's
-  entry do it, are only tested.
-- **The hint.** There is one just when two or more balls are waiting, nothing fits and the rules
-  allow a call. No other ball's call would leave more lights in the chorus, and no older ball's as
-  many. Marking it, and calling it by B, are only tested.
-- **Lights.** A throw joins on a beat that the rules call open, and on no other. A coming beat, of
-  this chorus or the next, stays open or dark until it has passed, unless the player throws,
-  calls, keeps or hurries. So does whether the curtain is due at this chorus's end. Drawing the
-  lights and "Curtain!" is only tested.
-- **"Nothing fits."** The rules call a show stuck just when a ball is waiting, or will be back in
-  this chorus, and no throw would join, at any height, on any beat that's left of it. Choosing the
-  words is only tested.
-- **Choruses.** The drummer always has one more arm, and one more ball, than the chorus's number, so
-  the balls in the air and those waiting number the same as the arms. At most four are waiting, and
-  those in the air are kept oldest first. No ball is bound for a hand that he hasn't got.
+- The proofs are about the game's rules, and not the page round them. It's only tested that a click,
+  tap or key makes the right move, that a pause stops moves, that the count keeps up with the clock,
+  and that the page shows what the rules say. [REVIEWS.md](REVIEWS.md) lists presses that go wrong.
+- A proof says nothing of code that stops with an error, as it would if a number overflowed.
+
+The rules:
+
+- **Catches.** A hand catches at most one ball on any beat, even in a pattern from a link. The
+  formulas for when a ball is caught and when it strikes, which the proofs rest on, are only tested.
+- **Throws.** When a ball is ready, a throw joins the pattern as aimed if and only if none of its
+  catches would ever clash. A refused throw leaves the pattern as it was, and costs one drop. The
+  refusal names the first clashing beat, with the hand and the other ball. A throw holds up the next
+  ball for two beats at most.
+- **Calling a ball back** is allowed just when the show is on, no ball is on its way back, two or
+  more are in the air and fewer than four are waiting. Otherwise it does nothing. Unless it's kept,
+  the ball is caught exactly once more, by the hand that was due, and strikes only on the beat
+  before. From that catch it's waiting. A call changes no other ball, costs no drop, doesn't hold up
+  the next throw and puts out no light in its chorus.
+- **Keeping** is allowed just when the show is on, a ball is on its way back, and it would never
+  clash with another if it stayed. Otherwise it does nothing. It's always allowed just after a call,
+  and stays so until the last catch, the show's end or a throw that takes the ball's room. The show
+  is then the same as one with no call, whatever beats and throws came between. Any ball can be
+  called at once, and keeping never brings on "Curtain!".
+- **The hint.** There is one just when two or more balls are waiting, nothing fits and a call is
+  allowed. It's the ball whose call would leave the most lights in the chorus, and the oldest on a
+  tie.
+- **Lights.** A throw joins on a lit beat, and on no other. A coming beat, of this chorus or the
+  next, stays lit or dark until it has passed, unless you throw, call, keep or hurry. Waiting
+  doesn't change whether "Curtain!" is due at this chorus's end, either.
+- **"Nothing fits"** applies just when a ball is waiting, or will be back in this chorus, and no
+  throw would join, at any height, on any beat that's left of it.
+- **Choruses.** The drummer always has one more arm than the chorus's number, and as many balls as
+  arms, in the air or waiting. At most four are waiting, and those in the air are kept oldest first.
+  No ball is bound for a hand that he hasn't got.
 - **Time** never costs a drop. It ends a show when, and only when, a chorus ends with two or more
-  balls waiting. That the count keeps up with the clock is only tested.
-- **Applause.** Each beat adds a point for each strike and each different height in the air.
-  Throwing, calling, keeping and hurrying add none.
-- **Hurrying** ends the chorus with the bar, never lengthens it, and changes nothing else. That it
-  isn't offered with two or more balls waiting, or one on its way back, is only tested.
+  balls waiting.
+- **Applause.** Each strike earns a point for each different height in the air. Throwing, calling,
+  keeping and hurrying earn none.
+- **Hurrying** ends the chorus at the end of the four-beat bar, never lengthens it, and changes
+  nothing else. That it isn't offered with two or more balls waiting, or one on its way back, is
+  only tested.
 - **Strikes.** The speaker is told to play only the drums that balls strike within the next half
-  beat, each with the hand that its ball is bound for. When a beat is sent, each of its strikes is
-  sent just once, and for the same time. It's only tested that the page passes the right pattern and
-  time, sends each beat once, and sends none during a pause or a mute, or after the show's end. No
-  claim stops new code from using the browser's audio without the speaker.
-- **Slow frames.** At any tempo, a frame moves the balls by less than half a beat, and a beat that
-  it reaches was due on the frame before. That each frame sends the beat that's due is only
-  tested. This rule, and the half beat above, cover the first four billion beats.
-- **Loudness.** The mix's last step keeps any level short of clipping, and changes none up to 85% of
-  that. That the sound goes through it is only tested.
+  beat. A beat's strikes are sent to it once each, for the same moment, each with the hand that its
+  ball is bound for. It's only tested that the page sends each beat once, from the right pattern and
+  for the right moment, and sends none during a pause or a mute, or after the show's end. No proof
+  stops new code from making a sound in another way.
+- **Slow frames.** At any tempo, one frame moves the balls by less than half a beat, so no beat
+  passes without a chance to send its sound. That the page takes the chance is only tested. This
+  rule, and the half beat above, cover the first four billion beats.
+- **Loudness.** The formula that rounds off loud peaks keeps any level short of clipping, and
+  changes none up to 85% of that. That the sound goes through it is only tested.
 - **Links.** A link's text reads back as the pattern that it was made from, and every show with a
   ball in the air and up to 128 arms has one. That pattern, which is also the encore's, has every
-  ball in the air but one that's on its way back. The longest show that a search has found, with no
-  calls, has 68 balls. Copying the text, and reading it from the address, are only tested.
+  ball in the air but one that's on its way back. Copying the link, and reading it from the address,
+  are only tested.
 
 These are only tested.
 
