@@ -34,11 +34,18 @@ pub fn figures(tab: BrowserTab) -> List<Text> { tab.texts(css("aside dl > div"))
 
 pub fn news(tab: BrowserTab) -> Text { tab.texts(css(".news")).join("") }
 
+fn count(tab: BrowserTab) -> Int {
+  figures(tab).filter_map(figure => (try figure.strip_prefix("Beat ")).to_int())[0]
+}
+
 // This returns as the count changes, which is nearly half a beat before the beat itself.
 pub fn wait_for_beat(tab: BrowserTab, beat: Int) {
   for _ in 0..1000 {
-    if figures(tab).has("Beat {beat}") { return }
-    wait(80ms)
+    left = beat - count(tab)
+    if left == 0 { return }
+
+    // Each look is slow in Chromium, and no beat is as short as two of these waits.
+    wait(80ms * max(1, 2 * (left - 1)))
   }
 
   panic("beat {beat} never came")
