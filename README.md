@@ -75,6 +75,14 @@ hand, so a ball's round is also a tune.
   one that's on its way back. Two taps are a double tap if they come within 350 ms, or if the
   browser counts them as one.
 
+### When a press could mean two things
+
+A mouse counts as its button goes down, and a finger when and where it's lifted.
+
+- **A late "Keep".** For half a second after a ball comes back, a click or tap where its entry was
+  does nothing. If that entry had the focus, Space does nothing for as long, unless an arrow key or
+  Escape is pressed first. Other presses act at once.
+
 ## Limits
 
 - Only a finished show counts as a best score.

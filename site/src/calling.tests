@@ -198,7 +198,9 @@ test "the marked ball saves a show, which ends later with four waiting" {
 
   tab.click(kick)
   wait_for_beat(tab, 133)
-  tab.click("Call back the snare at height 4")
+
+  // The snare is where the kick has just been, so only a key can call it on this beat.
+  tab.press_in("Call back the snare at height 4", "enter")
   wait_for_beat(tab, 135)
   expect listed(tab) == ["Conga 6", "Bell 6"]
   expect (tab.count(css(".juggled")), tab.count(css(".waiting"))) == (2, 4)

@@ -11,6 +11,7 @@ import ./sound_track
 import ./speaker { Speaker }
 import ./throws { Throw }
 import ./timing { beat_ms, beats_in_frame }
+import ./vacancies
 
 // A ball that the player let go at the time `at`, and what became of it.
 pub data Attempt { throw: Throw, at: F64, refusal: Refusal? }
@@ -102,7 +103,7 @@ task keep_time {
     }
 
     next_frame = await Window.next_frame()
-    advance(beats_in_frame(next_frame - frame, @arms))
+    advance(beats_in_frame(next_frame - frame, @arms), next_frame)
     frame = next_frame
   }
 }
@@ -122,13 +123,16 @@ task pause_when_left {
   }
 }
 
-fn advance(beats: F64) {
+fn advance(beats: F64, frame: F64) {
   @now += beats
   @grown_arms = min(@grown_arms + beats, F64(@arms))
   if @is_playing and whole(@now + 0.5) > @performance.beat {
     returning = @performance.returning()
     @performance.tick()
-    if returning?.last_catch == @performance.beat { @landed = returning }
+    if returning?.last_catch == @performance.beat {
+      @landed = returning
+      vacancies.note_return(frame)
+    }
   }
 }
 

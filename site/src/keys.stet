@@ -4,6 +4,7 @@ import ./game
 import ./kit { Drum }
 import ./show { Aim }
 import ./throws { highest, lowest }
+import ./vacancies
 
 pub type Order = left | right | higher | lower | throw | call | keep | hurry | pause | mute
 
@@ -28,6 +29,12 @@ pub const all_commands = playing_commands + general_commands
 var listener = shortcuts.Listener()
 
 pub fn press(event: KeyEvent) {
+  if leaves_list(event) { vacancies.forget_focus() }
+  if vacancies.is_late_space(event) {
+    event.prevent_default()
+    return
+  }
+
   // A space bar that's still down when a card appears would press its button.
   if event.key == " " and event.repeat and not game.is_in_lobby { event.prevent_default() }
 
@@ -51,11 +58,15 @@ pub fn press(event: KeyEvent) {
 
 // On a button that calls or keeps a ball, the space bar presses the button and doesn't throw.
 pub fn press_on_call_button(event: KeyEvent) {
-  if event.key == " " and not event.repeat { event.stop_propagation() }
+  if event.key == " " and not event.repeat and not vacancies.is_late_space(event) {
+    event.stop_propagation()
+  }
 
-  // Someone who aims again is about to throw.
-  if event.key.starts_with("Arrow") or event.key == "Escape" { Window.focus("stage") }
+  if leaves_list(event) { Window.focus("stage") }
 }
+
+// Someone who aims again is about to throw.
+fn leaves_list(event: KeyEvent) -> Bool { event.key.starts_with("Arrow") or event.key == "Escape" }
 
 fn nudge(drums: Int, beats: Int) {
   drum = Drum.all.get(Int(game.aim.drum) + drums) else game.aim.drum

@@ -1,7 +1,9 @@
 // The list of the balls in the air, from which one can be called back, and then kept.
 import ./game
 import ./keys
+import ./presses { is_by_key, is_finger }
 import ./throws { Throw }
+import ./vacancies
 import ./words { name_of }
 
 const double_tap_ms = 350.0
@@ -22,17 +24,26 @@ pub view Roster() {
 // This isn't `disabled` when there's no calling, so that the keyboard can still reach it.
 view Entry(throw: Throw) {
   var is_touched = false
+  var is_late = false
   var last_tap: Tap? = none
 
   live keeps = throw.is_called() and game.can_keep
 
-  // The second click of a double click would undo the first, or call a ball that has moved here.
-  fn press(click_count: Int, at: F64) {
-    if click_count >= 2 { return }
+  fn note_pointer(event: PointerEvent) {
+    @is_touched = is_finger(event)
+    @is_late = vacancies.is_late_press(event)
+  }
 
-    // A browser may count both taps of a double tap as first clicks. A key's click has no count.
-    if @is_touched and click_count == 1 {
-      tap = Tap { at, was_called: throw.is_called() }
+  fn press(click: PointerEvent) {
+    // A browser moves a tap that's a little off onto the nearest button, so both places count.
+    if not is_by_key(click) and (@is_late or vacancies.is_late_press(click)) { return }
+
+    // The second click of a double click would undo the first, or call a ball that has moved here.
+    if click.click_count >= 2 { return }
+
+    // A browser may count both taps of a double tap as first clicks.
+    if @is_touched and not is_by_key(click) {
+      tap = Tap { at: click.time_stamp, was_called: throw.is_called() }
       if @last_tap is some(last)
           and tap.at - last.at < double_tap_ms
           and tap.was_called != last.was_called {
@@ -56,8 +67,9 @@ view Entry(throw: Throw) {
     on.pointerleave={game.stop_singling_out(throw)}
     on.focus={game.single_out(throw)}
     on.blur={game.stop_singling_out(throw)}
-    on.pointerdown={@is_touched = event.touch or event.pen}
-    on.click={press(event.click_count, event.time_stamp)}
+    on.pointerdown={note_pointer(event)}
+    on.pointerup={if is_finger(event) { note_pointer(event) }}
+    on.click={press(event)}
     // A pointer leaves the focus where it is, so that the space bar still throws.
     on.mousedown={event.prevent_default()}
     on.keydown={keys.press_on_call_button(event)}

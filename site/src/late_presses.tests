@@ -98,10 +98,11 @@ test "all of any ball's entry is dead for half a second after it's back, and no 
     for (across, down) in [(0.5, 0.5), (0.02, 0.5), (0.98, 0.5), (0.5, 0.04), (0.5, 0.96)] {
       spot = Point { x: box.x + box.width * across, y: box.y + box.height * down }
       press_at(tab, device, spot)
-      expect_no_move(tab, 2)
+      expect called(tab).is_empty()
     }
   }
 
+  expect_no_move(tab, 2)
   wait(2ms)
   press_at(tab, device, middle_of(tab, if ball == hat { snare } else { hat }))
   expect called(tab).size == 1

@@ -1,0 +1,31 @@
+// What a press is taken to mean, when the page can't be sure.
+import page { Rect }
+import ./layout { Point }
+
+// For this long, a press may have been meant for what the page was showing before.
+const doubt_ms = 500.0
+
+// Its time is in milliseconds on the clock of the frames, and its place is in the window's pixels.
+pub data Press { at: F64, place: Point }
+
+pub fn Press.new(event: PointerEvent) -> Press {
+  Press { at: event.time_stamp, place: Point { x: event.client_x, y: event.client_y } }
+}
+
+// A mouse counts as its button goes down, and a finger or a pen as it's lifted.
+pub fn is_finger(event: PointerEvent) -> Bool { event.touch or event.pen }
+
+// A click that a key caused has no count, and no true place.
+pub fn is_by_key(click: PointerEvent) -> Bool { click.click_count == 0 }
+
+// Where a ball's entry was in the list, and when the ball came back and left it.
+pub data Vacancy { since: F64, box: Rect }
+
+// On a busy page, a press can be heard after a return that it came before. That one is late too.
+pub fn Vacancy.is_fresh(self, at: F64) -> Bool { at - @since <= doubt_ms }
+
+pub fn Vacancy.covers(self, press: Press) -> Bool {
+  @is_fresh(press.at)
+    and @box.x <= press.place.x <= @box.x + @box.width
+    and @box.y <= press.place.y <= @box.y + @box.height
+}
