@@ -1,5 +1,5 @@
 // Double clicks and taps whose first half changes what the second would do.
-import test_tabs { wait }
+import test_tabs { css, wait }
 import ./app
 import ./playing { SilentSpeaker, figures, wait_for_beat }
 import ./pressing { Device, middle_of, opening_on, press_at }
@@ -24,4 +24,19 @@ test "a double press on Next chorus cuts one chorus short, and a later press cut
   expect figures(tab).has("Chorus 2")
   wait_for_beat(tab, third_chorus_on)
   expect figures(tab).has("Chorus 3") and figures(tab).has("Applause {applause}")
+}
+
+test "a slow double click on the pause's card throws no ball" {
+  set_time_limit(120s)
+  (button, in_air, waiting) = each(("Carry on", 2, 1), ("Start over", 0, 2))
+  tab = opening_on(:desktop, 4)
+  tab.press("n")
+  wait_for_beat(tab, 5)
+  tab.press("p")
+  spot = middle_of(tab, button)
+  press_at(tab, :desktop, spot)
+  wait(410ms)
+  press_at(tab, :desktop, spot)
+  expect tab.count(css("section")) == 0 and figures(tab).has("Drops 0 of 3")
+  expect (tab.count(css(".juggled")), tab.count(css(".waiting"))) == (in_air, waiting)
 }
