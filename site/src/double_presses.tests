@@ -1,8 +1,9 @@
 // Double clicks and taps whose first half changes what the second would do.
-import test_tabs { css, wait }
+import test_tabs { BrowserTab, css, wait }
 import ./app
+import ./layout { Point }
 import ./playing { SilentSpeaker, figures, wait_for_beat }
-import ./pressing { Device, middle_of, opening_on, press_at }
+import ./pressing { Device, Opener, lift, middle_of, opening_on, press_at, put_down, ready_for }
 import ./speaker { Speaker }
 
 with test_tabs, Speaker = SilentSpeaker {}
@@ -39,4 +40,43 @@ test "a slow double click on the pause's card throws no ball" {
   press_at(tab, :desktop, spot)
   expect tab.count(css("section")) == 0 and figures(tab).has("Drops 0 of 3")
   expect (tab.count(css(".juggled")), tab.count(css(".waiting"))) == (in_air, waiting)
+}
+
+// All that the page says, with the aim and the focus.
+fn state(tab: BrowserTab) -> List<Text> {
+  [tab.screen()] + tab.texts(css(".aimed")) + ["{tab.count(css("#stage:focus"))}"]
+}
+
+test "after any press that can be doubled, another does nothing for half a second and 50 pixels" {
+  set_time_limit(5m)
+  device = each(Device.desktop, Device.phone)
+  (tab, first) = ready_for(each(Opener.all), device)
+  press_at(tab, device, first)
+  expect tab.count(css(".staff")) == 1 and tab.count(css("section, dialog")) == 0
+  for time in [0ms, 499ms] {
+    wait(time)
+    for (x, y) in [(0.0, 0.0), (-49.0, 0.0), (-40.0, -27.0)] {
+      spot = first + Point { x, y }
+
+      // A mouse aims just by moving.
+      if device is :desktop { tab.point_at(css("html"), spot.x, spot.y) }
+      after_one = state(tab)
+      press_at(tab, device, spot)
+      expect state(tab) == after_one
+    }
+  }
+}
+
+test "a second click counts from when the first was let go to when it goes down" {
+  set_time_limit(120s)
+  (tab, spot) = ready_for(:hurry, :desktop)
+  for _ in 0..2 {
+    put_down(tab, :desktop, spot)
+    wait(150ms)
+    lift(tab, :desktop)
+    wait(450ms)
+  }
+
+  wait_for_beat(tab, 13)
+  expect figures(tab).has("Chorus 2")
 }

@@ -1,7 +1,7 @@
 // Steps for the tests that press a spot in the window, whatever is there by then.
 import test_tabs { BrowserTab, css, open_blank_tab }
 import ./layout { Point }
-import ./playing { throw_kick_and_hat, wait_for_beat }
+import ./playing { drop_three, throw, throw_kick_and_hat, wait_for_beat }
 
 // A desktop is pressed by a mouse, and a phone by a finger.
 pub type Device = desktop | phone
@@ -56,4 +56,43 @@ pub fn lift(tab: BrowserTab, device: Device) {
 pub fn press_at(tab: BrowserTab, device: Device, spot: Point) {
   put_down(tab, device, spot)
   lift(tab, device)
+}
+
+// Every press that hurries, starts or carries on a show, or closes the help.
+pub table Opener | label: Str {
+  hurry      | "Next chorus"
+  start      | "Start the show"
+  play_again | "Play again"
+  start_over | "Start over"
+  carry_on   | "Carry on"
+  got_it     | "Got it"
+  backdrop   | ""
+}
+
+// Gives a page that's ready for that press, and the spot to press.
+pub fn ready_for(opener: Opener, device: Device) -> (BrowserTab, Point) {
+  tab = if opener is :start { open_on(device) } else { start_on(device) }
+  match opener {
+    :start => {}
+    :play_again => drop_three(tab)
+    :got_it | :backdrop => tab.press_in("How to play", "enter")
+    :hurry => {
+      throw_kick_and_hat(tab)
+      wait_for_beat(tab, 8)
+    }
+    :start_over | :carry_on => {
+      throw(tab, :kick, 4)
+      wait_for_beat(tab, 3)
+      tab.press("p")
+    }
+  }
+
+  if opener is not :backdrop {
+    tab.hover(opener.label)
+    return (tab, middle_of(tab, opener.label))
+  }
+
+  // The toolbar is under this corner of the backdrop.
+  window = tab.bounding_box(css("html"))
+  (tab, Point { x: window.width - 3.0, y: 30.0 })
 }
