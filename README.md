@@ -82,6 +82,8 @@ A mouse counts as its button goes down, and a finger when and where it's lifted.
 - **A late "Keep".** For half a second after a ball comes back, a click or tap where its entry was
   does nothing. If that entry had the focus, Space does nothing for as long, unless an arrow key or
   Escape is pressed first. Other presses act at once.
+- **A double click or tap.** After a click or tap that hurries, starts or carries on a show, or
+  closes the help, another within half a second and 50 pixels does nothing, whatever it lands on.
 
 ## Limits
 

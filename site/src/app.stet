@@ -2,6 +2,7 @@
 import widgets/toasts
 import widgets/tooltips
 import ./cards { Finale, Intermission }
+import ./doubles
 import ./game
 import ./keys
 import ./panel { Panel }
@@ -18,7 +19,12 @@ claim never uses Speaker.play except [sound_track.sound_strikes]
 claim never uses sound_track.sound_strikes except [sound_track.follow]
 
 view Page() {
-  <main class="theater dark" on.keydown={keys.press(event)}>
+  <main
+    class="theater dark"
+    on.keydown={keys.press(event)}
+    on.pointerdown={doubles.pointer_down(event)}
+    on.pointerup={doubles.pointer_up(event)}
+  >
     <Panel/>
     <div class="stage">
       <Stage/>

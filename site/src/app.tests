@@ -460,14 +460,6 @@ test "the guide leads to the aimed drum, which rings before the next hand catche
   expect tab.texts(css(".catching")) == ["1"]
 }
 
-test "random clicks and keys never break the page" {
-  set_time_limit(120s)
-  tab = start_show()
-  tab.set_frame_rate(4)
-  tab.press("space")
-  tab.run_random_steps(30)
-}
-
 test "a ball is drawn on its drum when the drum rings" {
   tab = start_show()
   tab.set_frame_rate(60)

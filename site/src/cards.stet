@@ -1,5 +1,6 @@
 // The cards that hang over the stage when the show has ended or is paused.
 import icons { Icon }
+import ./doubles
 import ./game
 import ./share { ShareButton }
 import ./show { Ending }
@@ -30,7 +31,16 @@ pub view Finale(ending: Ending) {
       }
     </p>
     <div class="row">
-      <button class="primary" autofocus on.click={game.start()}>"Play again"</button>
+      <button
+        class="primary"
+        autofocus
+        on.click={
+          doubles.begin(event)
+          game.start()
+        }
+      >
+        "Play again"
+      </button>
       <button on.click={game.play_encore()}><Icon name={icons.ear}/>"Encore"</button>
       <ShareButton/>
     </div>
@@ -42,8 +52,24 @@ pub view Intermission() {
     <h2>"Intermission"</h2>
     <p>"The balls will wait."</p>
     <div class="row">
-      <button class="primary" autofocus on.click={game.resume()}>"Carry on"</button>
-      <button on.click={game.start()}>"Start over"</button>
+      <button
+        class="primary"
+        autofocus
+        on.click={
+          doubles.begin(event)
+          game.resume()
+        }
+      >
+        "Carry on"
+      </button>
+      <button
+        on.click={
+          doubles.begin(event)
+          game.start()
+        }
+      >
+        "Start over"
+      </button>
     </div>
   </section>
 }

@@ -12,10 +12,11 @@ pub SilentSpeaker is Speaker {
   fn cancel(self) -> Bool { true }
 }
 
+// A click here would have its place noted, which would send every test to Chromium.
 pub fn start_show() -> BrowserTab {
   tab = open_tab("/")
   tab.set_frame_rate(12)
-  tab.click("Start the show")
+  tab.press_in("Start the show", "enter")
   tab
 }
 

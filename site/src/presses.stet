@@ -5,12 +5,21 @@ import ./layout { Point }
 // For this long, a press may have been meant for what the page was showing before.
 const doubt_ms = 500.0
 
+// The halves of a double click or tap are at most this many pixels apart.
+const double_reach = 50.0
+
 // Its time is in milliseconds on the clock of the frames, and its place is in the window's pixels.
 pub data Press { at: F64, place: Point }
 
 pub fn Press.new(event: PointerEvent) -> Press {
   Press { at: event.time_stamp, place: Point { x: event.client_x, y: event.client_y } }
 }
+
+pub fn Press.is_second_half_of(self, first: Press) -> Bool {
+  @at - first.at <= doubt_ms and distance(@place, first.place) <= double_reach
+}
+
+fn distance(a: Point, b: Point) -> F64 { (a.x - b.x).hypot(a.y - b.y) }
 
 // A mouse counts as its button goes down, and a finger or a pen as it's lifted.
 pub fn is_finger(event: PointerEvent) -> Bool { event.touch or event.pen }

@@ -36,13 +36,21 @@ pub fn middle_of(tab: BrowserTab, target: Str) -> Point {
   Point { x: box.x + box.width / 2.0, y: box.y + box.height / 2.0 }
 }
 
+// A step measures from an element that can be pressed, which the page can't while the help is open.
+fn locate(tab: BrowserTab, spot: Point) -> (Text, Point) {
+  if tab.count(css("dialog")) == 0 { return (css("html"), spot) }
+  box = tab.bounding_box(css("dialog"))
+  (css("dialog"), spot - Point { x: box.x, y: box.y })
+}
+
 pub fn put_down(tab: BrowserTab, device: Device, spot: Point) {
+  (target, offset) = locate(tab, spot)
   match device {
     :desktop => {
-      tab.point_at(css("html"), spot.x, spot.y)
+      tab.point_at(target, offset.x, offset.y)
       tab.pointer_down()
     }
-    :phone => tab.finger_down(css("html"), spot.x, spot.y)
+    :phone => tab.finger_down(target, offset.x, offset.y)
   }
 }
 
@@ -60,13 +68,13 @@ pub fn press_at(tab: BrowserTab, device: Device, spot: Point) {
 
 // Every press that hurries, starts or carries on a show, or closes the help.
 pub table Opener | label: Str {
-  hurry      | "Next chorus"
-  start      | "Start the show"
-  play_again | "Play again"
-  start_over | "Start over"
-  carry_on   | "Carry on"
-  got_it     | "Got it"
-  backdrop   | ""
+  hurry          | "Next chorus"
+  start          | "Start the show"
+  play_again     | "Play again"
+  start_over     | "Start over"
+  carry_on       | "Carry on"
+  got_it         | "Got it"
+  backdrop       | ""
 }
 
 // Gives a page that's ready for that press, and the spot to press.

@@ -1,4 +1,5 @@
 // The strip under the stage, which says what's just happened and what to do next.
+import ./doubles
 import ./game { Attempt }
 import ./keys
 import ./show { Show, curtain_waiting }
@@ -46,7 +47,15 @@ view Corner() {
         "Call it back"
       </button>
     } else {
-      <button disabled={not game.can_hurry} on.click={game.hurry()}>"Next chorus"</button>
+      <button
+        disabled={not game.can_hurry}
+        on.click={
+          doubles.begin(event)
+          game.hurry()
+        }
+      >
+        "Next chorus"
+      </button>
     }
   </div>
 }

@@ -1,13 +1,18 @@
 // The picture of the stage, and the pointer that aims and throws on it.
 import ./balls { Balls }
+import ./doubles
 import ./drummer { Drummer }
 import ./drums { DrumKit }
 import ./game
 import ./layout { Layout, Point, narrow, stage_height, wide }
 import ./next_ball { NextBall, Shout }
+import ./presses { is_finger }
 import ./scenery { Scenery }
-import ./show { max_drops }
+import ./show { Aim, max_drops }
 import ./staff { Staff }
+
+// A finger on the stage, and the aim to go back to if it turns out to be half of a double tap.
+data Finger { id: Int, earlier_aim: Aim }
 
 var fit = layout_for_window()
 
@@ -27,7 +32,7 @@ fn layout_for_window() -> Layout {
 pub view Stage() {
   // A mouse throws as its button goes down. A finger can't aim without touching, so it throws as
   // it's lifted.
-  var finger: Int? = none
+  var finger: Finger? = none
 
   live scene = game.scene_in(@fit)
   live is_worried = game.is_playing
@@ -35,21 +40,23 @@ pub view Stage() {
     and (game.performance.is_overloaded() or game.performance.drops == max_drops - 1)
 
   fn aim(event: PointerEvent) {
-    if not game.takes_throws or (@finger is some(id) and id != event.id) { return }
+    if not game.takes_throws or (@finger is some(finger) and finger.id != event.id) { return }
     game.take_aim(@fit.aim_at(Point { x: event.x, y: event.y } * (@fit.width / event.width)))
   }
 
   fn press(event: PointerEvent) {
     if event.button != 0 or not game.takes_throws or game.take_stage.running { return }
-    @finger = if event.touch or event.pen { event.id } else { none }
+    if not is_finger(event) and doubles.is_second_half(event) { return }
+    @finger = if is_finger(event) { Finger { id: event.id, earlier_aim: game.aim } } else { none }
     aim(event)
     if @finger is none { game.let_go() }
   }
 
   fn lift(event: PointerEvent) {
-    if @finger != event.id { return }
+    lifted = @finger else return
+    if lifted.id != event.id { return }
     @finger = none
-    game.let_go()
+    if doubles.is_second_half(event) { game.take_aim(lifted.earlier_aim) } else { game.let_go() }
   }
 
   <svg

@@ -2,6 +2,7 @@
 import icons { Icon }
 import widgets/dialog
 import widgets/shortcuts
+import ./doubles
 import ./game
 import ./keys
 import ./show { chorus_beats }
@@ -48,11 +49,14 @@ pub view Toolbar() {
       <Icon name={icons.pause}/>
     </button>
   </div>
-  if @shows_help { <Help on.close={close_help()}/> }
+  if @shows_help {
+    // The dialog hears a click on its button or its backdrop after that has closed it.
+    <Help on.close={close_help()} on.click={if not @shows_help { doubles.begin(event) }}/>
+  }
 }
 
-view Help(on.close) {
-  <dialog.Dialog aria-label="The rules" on.close={on.close()}>
+view Help(on.close, ...dialog) {
+  <dialog.Dialog aria-label="The rules" on.close={on.close()} ...>
     <h2 tabindex="-1" autofocus>"How to play"</h2>
     <ol>
       <li>
