@@ -1,8 +1,9 @@
 // Throws that come just after a pause, or just after a press that could have been doubled.
 import test_tabs { BrowserTab, css, wait }
 import ./app
-import ./playing { SilentSpeaker, figures, news, throw, wait_for_beat }
-import ./pressing { Device, start_on }
+import ./layout { Point, line_y, stage_height }
+import ./playing { SilentSpeaker, figures, listed, news, throw, wait_for_beat }
+import ./pressing { Device, Opener, lift, press_at, put_down, ready_for, start_on }
 import ./speaker { Speaker }
 
 with test_tabs, Speaker = SilentSpeaker {}
@@ -44,4 +45,70 @@ test "a click just after P throws" {
   tab.point_at(css("#stage"), 368.0, 232.0)
   tab.pointer_down()
   expect_show_saved(tab)
+}
+
+test "a throw joins at once after any press that can be doubled" {
+  set_time_limit(5m)
+  device = each(Device.desktop, Device.phone)
+  opener = each(Opener.all)
+  (tab, first) = ready_for(opener, device)
+  press_at(tab, device, first)
+
+  // Hurrying brings no ball until the next chorus, where height 4 is first lit on beat 11.
+  if opener is :hurry { wait_for_beat(tab, 11) }
+
+  // This is above the bell, far from every button.
+  stage = tab.bounding_box(css("#stage"))
+  spot = Point {
+    x: stage.x + stage.width * 0.9,
+    y: stage.y + stage.height * line_y(4) / stage_height,
+  }
+
+  press_at(tab, device, spot)
+  expect news(tab) == "Bell joins in, every 4 beats."
+}
+
+// The ways in which a press can just miss being the second half of a double.
+type Miss = beside | later | after_p | after_enter | held | slid
+
+test "a press that just misses being half of a double throws" {
+  set_time_limit(5m)
+  (device, miss) = each(
+    (Device.desktop, Miss.beside),
+    (Device.desktop, Miss.later),
+    (Device.desktop, Miss.after_p),
+    (Device.desktop, Miss.after_enter),
+    (Device.phone, Miss.beside),
+    (Device.phone, Miss.later),
+    (Device.phone, Miss.held),
+    (Device.phone, Miss.slid),
+  )
+  (tab, spot) = ready_for(:carry_on, device)
+  aside = spot + Point { x: -37.0, y: -37.0 }
+  match miss {
+    :after_p => tab.press("p")
+    :after_enter => tab.press("enter")
+    else => press_at(tab, device, spot)
+  }
+
+  if miss is :later { wait(501ms) }
+  put_down(tab, device, if miss is :beside { aside } else { spot })
+  if miss is :held { wait(501ms) }
+  if miss is :slid { tab.finger_move(css("html"), aside.x, aside.y) }
+  lift(tab, device)
+
+  // The spot isn't always on a light, and a refusal is a throw too.
+  expect listed(tab).size == 2 or figures(tab).has("Drops 1 of 3")
+}
+
+test "a finger that landed during a pause aims as the show goes on, and throws when it's lifted" {
+  set_time_limit(120s)
+  (tab, _) = ready_for(:carry_on, :phone)
+  tab.finger_down(css("#stage"), 541.0, 600.0)
+  expect tab.texts(css(".aimed.drum")) == ["Kick"]
+  tab.press("p")
+  expect tab.texts(css(".aimed.drum")) == ["Bell"]
+  wait_for_beat(tab, 4)
+  tab.finger_up()
+  expect news(tab) == "Bell joins in, every 2 beats."
 }
