@@ -84,6 +84,7 @@ A mouse counts as its button goes down, and a finger when and where it's lifted.
   Escape is pressed first. Other presses act at once.
 - **A double click or tap.** After a click or tap that hurries, starts or carries on a show, or
   closes the help, another within half a second and 50 pixels does nothing, whatever it lands on.
+  Every other press on the stage throws as usual, however soon after a pause.
 
 ## Limits
 

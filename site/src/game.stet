@@ -180,15 +180,7 @@ pub fn pause() {
 pub fn resume() {
   @is_paused = false
   reset_sound()
-  take_stage()
-}
-
-// The stage ignores presses while this runs, or a double click that uncovers it would throw.
-pub action take_stage() {
-  restart if running
-
   Window.focus("stage")
-  await sleep(350ms)
 }
 
 pub fn take_aim(aim: Aim) { @aim = aim }

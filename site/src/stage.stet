@@ -11,8 +11,12 @@ import ./scenery { Scenery }
 import ./show { Aim, max_drops }
 import ./staff { Staff }
 
-// A finger on the stage, and the aim to go back to if it turns out to be half of a double tap.
-data Finger { id: Int, earlier_aim: Aim }
+data Finger {
+  id: Int,
+  aim: Aim,
+  // The aim to go back to, if this turns out to be the second half of a double tap.
+  earlier_aim: Aim,
+}
 
 var fit = layout_for_window()
 
@@ -39,17 +43,30 @@ pub view Stage() {
     and game.performance.is_under_way()
     and (game.performance.is_overloaded() or game.performance.drops == max_drops - 1)
 
+  // A finger may have landed or moved during the pause.
+  task catch_up_with_finger {
+    run while game.takes_throws
+
+    if @finger is some(finger) { game.take_aim(finger.aim) }
+  }
+
   fn aim(event: PointerEvent) {
-    if not game.takes_throws or (@finger is some(finger) and finger.id != event.id) { return }
-    game.take_aim(@fit.aim_at(Point { x: event.x, y: event.y } * (@fit.width / event.width)))
+    if @finger is some(finger) and finger.id != event.id { return }
+    target = @fit.aim_at(Point { x: event.x, y: event.y } * (@fit.width / event.width))
+    if edit @finger is some(finger) { finger.aim = target }
+    if game.takes_throws { game.take_aim(target) }
   }
 
   fn press(event: PointerEvent) {
-    if event.button != 0 or not game.takes_throws or game.take_stage.running { return }
-    if not is_finger(event) and doubles.is_second_half(event) { return }
-    @finger = if is_finger(event) { Finger { id: event.id, earlier_aim: game.aim } } else { none }
-    aim(event)
-    if @finger is none { game.let_go() }
+    if event.button != 0 { return }
+    if is_finger(event) {
+      @finger = Finger { id: event.id, aim: game.aim, earlier_aim: game.aim }
+      aim(event)
+    } else if not doubles.is_second_half(event) {
+      @finger = none
+      aim(event)
+      game.let_go()
+    }
   }
 
   fn lift(event: PointerEvent) {

@@ -13,7 +13,7 @@ pub view Toolbar() {
   // A show that's waiting for its first throw wasn't paused, so its stage is live at once.
   fn close_help() {
     @shows_help = false
-    if game.takes_throws { game.take_stage() }
+    if game.takes_throws { Window.focus("stage") }
   }
 
   <div class="toolbar">
