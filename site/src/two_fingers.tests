@@ -1,8 +1,9 @@
 // Taps on buttons while another finger is on the stage.
-import test_tabs { BrowserTab, css }
+import test_tabs { BrowserTab, css, wait }
 import ./app
-import ./playing { SilentSpeaker, figures, listed, news, throw, wait_for_beat }
-import ./pressing { opening_on, start_on }
+import ./layout { Point }
+import ./playing { SilentSpeaker, aim, called, figures, listed, news, throw, wait_for_beat }
+import ./pressing { middle_of, opening_on, start_on }
 import ./speaker { Speaker }
 
 with test_tabs, Speaker = SilentSpeaker {}
@@ -18,6 +19,10 @@ fn second_finger_down(tab: BrowserTab, button: Str) {
 fn second_finger_tap(tab: BrowserTab, button: Str) {
   second_finger_down(tab, button)
   tab.finger_up(finger: 2)
+}
+
+fn second_finger_down_at(tab: BrowserTab, spot: Point) {
+  tab.finger_down(css("html"), spot.x, spot.y, finger: 2)
 }
 
 fn is_muted(tab: BrowserTab) -> Bool { tab.attribute("Mute", "aria-pressed") == "true" }
@@ -55,4 +60,134 @@ test "a second finger pauses, and the first then throws nothing" {
   tab.finger_up()
   expect tab.is_visible("Intermission") and figures(tab).has("Drops 0 of 3")
   expect listed(tab) == ["Kick 4"]
+}
+
+test "each button of a show answers a tap alike, with or without a finger on the stage" {
+  set_time_limit(5m)
+  is_aiming = each(false, true)
+  tab = opening_on(:phone, 5)
+  aim(tab, :bell, 4)
+  if is_aiming { tab.finger_down(css("#stage"), 541.0, 232.0) }
+
+  for is_on in [true, false] {
+    second_finger_tap(tab, "Mute")
+    expect is_muted(tab) == is_on
+  }
+
+  // A double tap on an entry is one press.
+  for entry in [kick, keep_kick] { second_finger_tap(tab, entry) }
+  expect called(tab) == ["Kick 4"]
+  wait(400ms)
+  second_finger_tap(tab, keep_kick)
+  expect called(tab).is_empty()
+
+  // So is one on "Next chorus", though the chorus changes between its halves.
+  for beat in [8, 9] {
+    wait_for_beat(tab, beat)
+    second_finger_tap(tab, "Next chorus")
+  }
+
+  // The throw leaves two balls in the air when the kick is back, and the try to keep it is late.
+  spot = middle_of(tab, kick)
+  second_finger_tap(tab, kick)
+  wait_for_beat(tab, 11)
+  tab.press("space")
+  wait_for_beat(tab, 13)
+  second_finger_down_at(tab, spot)
+  tab.finger_up(finger: 2)
+  expect called(tab).is_empty() and listed(tab).size == 2 and figures(tab).has("Chorus 2")
+
+  second_finger_tap(tab, "Pause")
+  expect tab.is_visible("Intermission")
+  spot_on_card = middle_of(tab, "Carry on")
+  for _ in 0..2 {
+    second_finger_down_at(tab, spot_on_card)
+    tab.finger_up(finger: 2)
+  }
+
+  expect tab.count(css("section")) == 0 and listed(tab).size == 2
+  expect figures(tab).has("Drops 0 of 3")
+
+  second_finger_tap(tab, "How to play")
+  tab.focus("Got it")
+  second_finger_tap(tab, "Got it")
+  wait(501ms)
+  second_finger_tap(tab, "Start over")
+  expect listed(tab).is_empty() and tab.texts(css(".aimed.drum")) == ["Bell"]
+
+  if is_aiming {
+    tab.finger_up()
+    expect news(tab) == "Bell joins in, every 4 beats."
+  }
+}
+
+test "a tap acts once, whichever finger lands first and whichever is lifted first" {
+  set_time_limit(120s)
+  (lands_first, lifts_first) = (each(false, true), each(false, true))
+  tab = start_on(:phone)
+  if lands_first { second_finger_down(tab, "Mute") }
+  tab.finger_down(css("#stage"), 541.0, 144.0)
+  if not lands_first { second_finger_down(tab, "Mute") }
+  for finger in if lifts_first { [2, 1] } else { [1, 2] } { tab.finger_up(finger: finger) }
+  expect is_muted(tab) and listed(tab) == ["Bell 6"]
+
+  // The next tap is the browser's own again.
+  tab.tap("Mute")
+  expect not is_muted(tab)
+}
+
+test "a second finger's swipe along the list calls nothing, even if it comes back" {
+  set_time_limit(120s)
+  tab = opening_on(:phone, 5)
+  tab.finger_down(css("#stage"), 541.0, 144.0)
+  (path, is_tap) = each(([40.0, 60.0], false), ([60.0, 20.0], false), ([26.0, 24.0], true))
+  tab.finger_down(kick, 20.0, 20.0, finger: 2)
+  for x in path { tab.finger_move(kick, x, 20.0, finger: 2) }
+  tab.finger_up(finger: 2)
+  expect called(tab).size == if is_tap { 1 } else { 0 }
+}
+
+test "a finger that's held through a pause is never half of the double tap that ends it" {
+  set_time_limit(120s)
+  tab = start_on(:phone)
+  throw(tab, :kick, 4)
+  wait_for_beat(tab, 4)
+
+  // This is above the snare at height 2, where "Carry on" will be.
+  tab.finger_down(css("#stage"), 233.0, 320.0)
+  second_finger_tap(tab, "Pause")
+  spot = middle_of(tab, "Carry on")
+  second_finger_tap(tab, "Carry on")
+  is_doubled = each(false, true)
+  if is_doubled { second_finger_down_at(tab, spot) }
+  tab.finger_up()
+  if is_doubled { tab.finger_up(finger: 2) }
+  expect listed(tab) == ["Kick 4", "Snare 2"] and figures(tab).has("Drops 0 of 3")
+}
+
+test "a second finger that stays too long for a double tap throws, as the newest finger does" {
+  set_time_limit(120s)
+  tab = start_on(:phone)
+  throw(tab, :kick, 4)
+  wait_for_beat(tab, 4)
+  tab.finger_down(css("#stage"), 541.0, 144.0)
+  second_finger_tap(tab, "Pause")
+  spot = middle_of(tab, "Carry on")
+  second_finger_tap(tab, "Carry on")
+  second_finger_down_at(tab, spot)
+  wait_for_beat(tab, 6)
+  tab.finger_up(finger: 2)
+  expect listed(tab) == ["Kick 4", "Snare 2"]
+}
+
+test "a first throw that's made behind the help leaves the show paused" {
+  set_time_limit(120s)
+  tab = start_on(:phone)
+  tab.finger_down(css("#stage"), 541.0, 144.0)
+  second_finger_tap(tab, "How to play")
+  tab.finger_up()
+  wait(2s)
+  tab.press("escape")
+  expect tab.is_visible("Intermission") and figures(tab).has("Beat 1")
+  expect listed(tab) == ["Bell 6"]
 }
