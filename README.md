@@ -85,6 +85,10 @@ A mouse counts as its button goes down, and a finger when and where it's lifted.
 - **A double click or tap.** After a click or tap that hurries, starts or carries on a show, or
   closes the help, another within half a second and 50 pixels does nothing, whatever it lands on.
   Every other press on the stage throws as usual, however soon after a pause.
+- **A second finger.** While a finger is on the stage, another's tap on a button acts once, just as
+  it would alone. It throws nothing and doesn't move the aim. The first finger still throws when
+  it's lifted, unless the show is paused. A second finger that strays over 15 pixels is swiping, and
+  presses nothing.
 
 ## Limits
 

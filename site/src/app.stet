@@ -8,6 +8,7 @@ import ./keys
 import ./panel { Panel }
 import ./prompter { Prompter }
 import ./roster { Roster }
+import ./second_finger
 import ./sound_track
 import ./speaker { Speaker, WebSpeaker }
 import ./stage { Stage }

@@ -2,7 +2,7 @@
 import browser
 import ./presses { Press, is_by_key, is_finger }
 
-var first_half: Press? = none
+pub var first_half: Press? = none
 
 // Whether the click that the browser is about to send comes from a second half.
 var drops_click = false

@@ -8,6 +8,9 @@ const doubt_ms = 500.0
 // The halves of a double click or tap are at most this many pixels apart.
 const double_reach = 50.0
 
+// A finger that strays further than this many pixels is swiping, much as a browser would judge.
+const tap_reach = 15.0
+
 // Its time is in milliseconds on the clock of the frames, and its place is in the window's pixels.
 pub data Press { at: F64, place: Point }
 
@@ -18,6 +21,8 @@ pub fn Press.new(event: PointerEvent) -> Press {
 pub fn Press.is_second_half_of(self, first: Press) -> Bool {
   @at - first.at <= doubt_ms and distance(@place, first.place) <= double_reach
 }
+
+pub fn is_swipe(from: Point, to: Point) -> Bool { distance(from, to) > tap_reach }
 
 fn distance(a: Point, b: Point) -> F64 { (a.x - b.x).hypot(a.y - b.y) }
 

@@ -6,7 +6,7 @@ import ./drums { DrumKit }
 import ./game
 import ./layout { Layout, Point, narrow, stage_height, wide }
 import ./next_ball { NextBall, Shout }
-import ./presses { is_finger }
+import ./presses { Press, is_finger }
 import ./scenery { Scenery }
 import ./show { Aim, max_drops }
 import ./staff { Staff }
@@ -14,7 +14,9 @@ import ./staff { Staff }
 data Finger {
   id: Int,
   aim: Aim,
-  // The aim to go back to, if this turns out to be the second half of a double tap.
+  // The press that it may be the second half of, which can't be one that came after it landed.
+  first_half: Press?,
+  // The aim to go back to if it is.
   earlier_aim: Aim,
 }
 
@@ -33,10 +35,17 @@ fn layout_for_window() -> Layout {
   if width > height { wide } else { narrow }
 }
 
+fn would_throw(event: PointerEvent) -> Bool {
+  game.takes_throws and not doubles.is_second_half(event)
+}
+
 pub view Stage() {
   // A mouse throws as its button goes down. A finger can't aim without touching, so it throws as
   // it's lifted.
   var finger: Finger? = none
+
+  // The newest finger aims. But one that may never throw waits here, and leaves the aim to another.
+  var newcomer: Int? = none
 
   live scene = game.scene_in(@fit)
   live is_worried = game.is_playing
@@ -57,12 +66,17 @@ pub view Stage() {
     if game.takes_throws { game.take_aim(target) }
   }
 
+  fn follow(event: PointerEvent) {
+    earlier_aim = game.aim
+    @finger = Finger { id: event.id, aim: earlier_aim, first_half: doubles.first_half, earlier_aim }
+    aim(event)
+  }
+
   fn press(event: PointerEvent) {
     if event.button != 0 { return }
     if is_finger(event) {
-      @finger = Finger { id: event.id, aim: game.aim, earlier_aim: game.aim }
-      aim(event)
-    } else if not doubles.is_second_half(event) {
+      if @finger is none or would_throw(event) { follow(event) } else { @newcomer = event.id }
+    } else if would_throw(event) {
       @finger = none
       aim(event)
       game.let_go()
@@ -70,10 +84,19 @@ pub view Stage() {
   }
 
   fn lift(event: PointerEvent) {
+    if @newcomer == event.id {
+      @newcomer = none
+      if would_throw(event) { follow(event) }
+    }
+
     lifted = @finger else return
     if lifted.id != event.id { return }
     @finger = none
-    if doubles.is_second_half(event) { game.take_aim(lifted.earlier_aim) } else { game.let_go() }
+    if lifted.first_half is some(first) and Press(event).is_second_half_of(first) {
+      game.take_aim(lifted.earlier_aim)
+    } else {
+      game.let_go()
+    }
   }
 
   <svg

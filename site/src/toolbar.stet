@@ -56,6 +56,13 @@ pub view Toolbar() {
 }
 
 view Help(on.close, ...dialog) {
+  // A finger that was already on the stage can make a show's first throw behind the help.
+  task hold_show {
+    run while game.can_pause
+
+    game.pause()
+  }
+
   <dialog.Dialog aria-label="The rules" on.close={on.close()} ...>
     <h2 tabindex="-1" autofocus>"How to play"</h2>
     <ol>

@@ -180,6 +180,20 @@ test "a second finger that stays too long for a double tap throws, as the newest
   expect listed(tab) == ["Kick 4", "Snare 2"]
 }
 
+test "a brush against the stage during a pause doesn't take the first finger's throw" {
+  set_time_limit(120s)
+  tab = start_on(:phone)
+  throw(tab, :kick, 4)
+  wait_for_beat(tab, 4)
+  tab.finger_down(css("#stage"), 233.0, 320.0)
+  second_finger_tap(tab, "Pause")
+  tab.finger_down(css("#stage"), 541.0, 600.0, finger: 2)
+  tab.finger_up(finger: 2)
+  second_finger_tap(tab, "Carry on")
+  tab.finger_up()
+  expect listed(tab) == ["Kick 4", "Snare 2"]
+}
+
 test "a first throw that's made behind the help leaves the show paused" {
   set_time_limit(120s)
   tab = start_on(:phone)
