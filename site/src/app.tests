@@ -105,6 +105,26 @@ test "a finger throws where it's lifted, and not if the touch is interrupted" {
   expect news(tab) == "Snare joins in, every 7 beats."
 }
 
+test "a finger throws even when it's lifted off the stage's edge" {
+  tab = start_show()
+  tab.finger_down(css("#stage"), 105.0, 232.0)
+  tab.finger_move(css("#stage"), 105.0, 790.0)
+  tab.finger_up()
+  expect news(tab) == "Kick joins in, every 2 beats."
+}
+
+test "during play, the toolbar and Next chorus take Enter, and Space on them throws" {
+  tab = start_show()
+  throw(tab, :kick, 4)
+  wait_for_beat(tab, 3)
+  button = each("Mute", "Next chorus")
+  is_pressed = each(false, true)
+  tab.press_in(button, if is_pressed { "enter" } else { "space" })
+  expect (tab.attribute("Mute", "aria-pressed") == "true") == (is_pressed and button == "Mute")
+  expect tab.is_disabled("Next chorus") == (is_pressed and button == "Next chorus")
+  expect tab.count(css(".juggled")) == if is_pressed { 1 } else { 2 }
+}
+
 test "holding the space bar throws one ball" {
   tab = start_show()
   tab.key_down("space")
