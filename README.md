@@ -13,10 +13,10 @@ It's written in Stet, whose pages are experimental. It has been tried only in Ch
 
 ## Open questions for the owner
 
-- **What should keeping do once a new ball has taken the called one's room?** A called ball's later
-  catches block nothing, so a throw can join that would clash with them. Keeping the ball would then
-  give a hand two catches on one beat, which the brief forbids. So it can't be kept, and comes back
-  as it was called. The other ways out would change the new ball, or refuse throws that join today.
+- **Can a finger that was already on the stage be the second half of a double tap?** Say that it's
+  held through a pause, another taps "Carry on", and it's lifted within half a second and 50 pixels
+  of that tap. The rule for doubles would ignore it, and the rule for two fingers says that it
+  throws. It throws, since nobody means that as a double tap.
 
 ## How to play
 
@@ -94,9 +94,17 @@ A mouse counts as its button goes down, and a finger when and where it's lifted.
 
 - Only a finished show counts as a best score.
 - A reload loses the show.
-- A show past 128 arms has no link. The longest that a search has found, with no calls, has 68
-  balls. Shows with calls haven't been searched.
+- A show past 128 arms has no link. The longest that a search has found has 118 arms, or 68 with no
+  calls.
+- A ball whose room a new throw has taken can't be kept, and comes back as it was called.
+- The page can't tell a slip from a press that's meant. So for half a second, a click or tap can't
+  call a ball that has slid into the place of one that's back, or throw within 50 pixels of a press
+  that could be doubled. A slower or wider double click is two presses, and a later try to keep
+  calls the ball that's there.
 - The newest finger aims, so a brush against the stage throws a ball.
+- A finger throws even when it's lifted off the stage's edge.
+- During play, the toolbar and "Next chorus" take Enter but not Space, which throws.
+- The letter keys need a Latin layout.
 - The mix stays as it is. Its loudest peaks are rounded off, which roughens many strikes at once.
 - So do the extremes. A link with 128 balls draws at about 30 frames a second with no GPU. A
   landscape window under about 500 pixels wide, as at 400% zoom, leaves the stage little or no room.
@@ -108,7 +116,7 @@ tested". They share two gaps:
 
 - The proofs are about the game's rules, and not the page round them. It's only tested that a click,
   tap or key makes the right move, that a pause stops moves, that the count keeps up with the clock,
-  and that the page shows what the rules say. [REVIEWS.md](REVIEWS.md) lists presses that go wrong.
+  and that the page shows what the rules say.
 - A proof says nothing of code that stops with an error, as it would if a number overflowed.
 
 The rules:
@@ -173,8 +181,11 @@ These are only tested.
 - The words, the chart of catches and the balls' arcs match the pattern.
 - Every waiting ball is drawn. So are a called ball's way back and the ball that's singled out.
 - Calling or keeping by mouse, touch or keys throws no ball, and a double click or tap is one press.
-- The mouse, touch, keys and best score work. A double click on a card or the help throws no ball,
-  and a key that's being held doesn't dismiss a card.
+- The rules for a press that could mean two things hold, on both sides of their half second and 50
+  pixels. A try to keep that's up to half a second late changes nothing, a double click or tap does
+  just what one press would, and any other throw on a light joins. Touch is emulated, so no test
+  uses a real screen.
+- The mouse, touch, keys and best score work. A key that's being held doesn't dismiss a card.
 - In ten sizes of window, from phones up, the stage keeps still and every button can be reached. The
   stage stays in view while the list of balls is scrolled.
 
@@ -186,6 +197,8 @@ It's all in site/src, apart from the scripts that listen, which are in test/.
   second_thoughts proves that keeping a ball undoes its call.
 - **The state** and the clock are in game, and a frame's arithmetic is in timing. layout and scene
   work out where everything is.
+- **Presses** have their limits in presses. vacancies spots a late "Keep", doubles drops the second
+  half of a double, and second_finger sends the clicks that a browser leaves out.
 - **The sound** is made in voices, timed by sound_track and played by speaker.
 - **The views** start at app.
 

@@ -1,5 +1,8 @@
 # Reviews
 
+The seven bugs below have been fixed, and the owner has settled the questions. README.md has the
+rules and limits that hold today.
+
 ## 2027-01-08, of commit 84ec83d
 
 Four bugs, all in how the page takes a press. None was found in the proved rules.
