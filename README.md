@@ -11,13 +11,6 @@ It's written in Stet, whose pages are experimental. It has been tried only in Ch
     stet test --scripts  # also records the page's sound, and checks it
     stet prove
 
-## Open questions for the owner
-
-- **Can a finger that was already on the stage be the second half of a double tap?** Say that it's
-  held through a pause, another taps "Carry on", and it's lifted within half a second and 50 pixels
-  of that tap. The rule for doubles would ignore it, and the rule for two fingers says that it
-  throws. It throws, since nobody means that as a double tap.
-
 ## How to play
 
 - **Aim** above a drum, at one of the lines. Its number, from 2 to 8, is how many beats the ball
@@ -84,7 +77,8 @@ A mouse counts as its button goes down, and a finger when and where it's lifted.
   Escape is pressed first. Other presses act at once.
 - **A double click or tap.** After a click or tap that hurries, starts or carries on a show, or
   closes the help, another within half a second and 50 pixels does nothing, whatever it lands on.
-  Every other press on the stage throws as usual, however soon after a pause.
+  Every other press on the stage throws as usual, however soon after a pause. So does a finger that
+  was already on the stage, wherever it's lifted.
 - **A second finger.** While a finger is on the stage, another's tap on a button acts once, just as
   it would alone. It throws nothing and doesn't move the aim. The first finger still throws when
   it's lifted, unless the show is paused. A second finger that strays over 15 pixels is swiping, and
