@@ -1,4 +1,4 @@
-import test_tabs { BrowserTab, css, open_tab, wait }
+import test_tabs { BrowserTab, becomes_true, css, open_tab, wait }
 import ./link
 import ./long_show { long_show }
 import ./playing {
@@ -245,6 +245,19 @@ test "a show that only equals the best isn't a record" {
   expect tab.is_visible("2 applause") and tab.is_visible("Your best is 2.")
 }
 
+test "a best score that's damaged is beaten by any show, and replaced" {
+  tab = start_show()
+  tab.store(:local, "best-applause", "lots")
+  if each(false, true) {
+    tab.reload()
+    tab.press_in("Start the show", "enter")
+  }
+
+  drop_three(tab)
+  expect tab.is_visible("2 applause") and tab.is_visible("★ Your best show yet ★")
+  expect tab.stored(:local, "best-applause") == "2"
+}
+
 test "another show starts afresh, and a worse one leaves the best alone" {
   tab = start_show()
   drop_three(tab)
@@ -410,6 +423,28 @@ test "a copied link shows the pattern to a friend" {
   friend = open_tab("/?pattern=kick.4.2.1", browser: "friend")
   expect news(friend) == "Someone built this pattern for you to hear."
   expect friend.name_of(css("#stage")) == "A drummer with 2 arms, juggling 1 ball"
+}
+
+test "a notice says that the link was copied, and dismissing it leaves the card" {
+  tab = start_show()
+  drop_three(tab)
+  tab.click("Copy link")
+  expect tab.is_visible("Copied a link to your pattern.")
+  tab.click("Dismiss")
+  expect becomes_true(1s, () => not tab.is_visible("Copied a link to your pattern."))
+  expect tab.is_visible("2 applause")
+}
+
+test "no click or key of the game changes a pattern that's being listened to" {
+  set_time_limit(120s)
+  tab = open_tab("/?pattern=kick.4.2.1_hat.2.2.4")
+  tab.click("Listen to this pattern")
+  tab.point_at(css("#stage"), 368.0, 232.0)
+  tab.pointer_down()
+  tab.pointer_up()
+  for key in ["n", "b", "k", "p"] { tab.press(key) }
+  expect tab.name_of(css("#stage")) == "A drummer with 2 arms, juggling 2 balls"
+  expect tab.count(css("section")) == 0 and tab.is_visible("Stop listening")
 }
 
 test "a copied link has each chorus's balls, with the hands that there were then" {

@@ -5,6 +5,7 @@ import ./playing {
   SilentSpeaker, advice, aim, called, dots, figures, is_offered, listed, marked, news, opening_to,
   position, start_show, throw, throw_kick_and_hat, wait_for_beat,
 }
+import ./pressing { three_balls_on }
 import ./speaker { Speaker }
 
 with test_tabs, Speaker = SilentSpeaker {}
@@ -298,6 +299,39 @@ test "the pointer or the keyboard singles a ball out, until it moves on or the b
   expect is_singled_out(tab, "hat")
   wait_for_beat(tab, 8)
   expect tab.count(css(".halo, .faded")) == 0
+}
+
+test "of two balls with one name, just the one that's clicked is called" {
+  set_time_limit(120s)
+  tab = start_show()
+  throw(tab, :kick, 4)
+  wait_for_beat(tab, 3)
+  throw(tab, :kick, 4)
+  expect listed(tab) == ["Kick 4", "Kick 4"]
+  wait_for_beat(tab, 6)
+  tab.click(css(".roster li:nth-child(2) button"))
+  expect listed(tab) == ["Kick 4", "Keep Kick 4 K"]
+  expect tab.texts(css(".returning")) == ["Kick 4 is coming back on beat 7."]
+  wait_for_beat(tab, 13)
+  expect listed(tab) == ["Kick 4"] and figures(tab).has("Applause 4")
+}
+
+test "an entry keeps the focus as an older ball leaves the list, and Space calls it at once" {
+  set_time_limit(120s)
+  tab = three_balls_on(:desktop)
+  wait_for_beat(tab, 9)
+  tab.click(kick)
+  tab.hover(css("#stage"))
+  for _ in 0..3 { tab.press("tab") }
+  wait_for_beat(tab, 13)
+  expect listed(tab) == ["Hi-hat 2", "Snare 4"] and is_singled_out(tab, "snare")
+  expect tab.is_focused("Call back the snare at height 4")
+  tab.press("space")
+  expect tab.texts(css(".returning")) == ["Snare 4 is coming back on beat 15."]
+  expect listed(tab).size == 2 and figures(tab).has("Drops 0 of 3")
+  wait_for_beat(tab, 16)
+  expect listed(tab) == ["Hi-hat 2"] and tab.count(css(".waiting")) == 2
+  expect figures(tab).has("Applause 20")
 }
 
 test "the help explains calling, and lists its key" {

@@ -2,8 +2,11 @@
 import test_tabs { BrowserTab, css, wait }
 import ./app
 import ./layout { Point }
-import ./playing { SilentSpeaker, figures, wait_for_beat }
-import ./pressing { Device, Opener, lift, middle_of, opening_on, press_at, put_down, ready_for }
+import ./playing { SilentSpeaker, figures, listed, marked, news, throw, wait_for_beat }
+import ./pressing {
+  Device, Opener, lift, middle_of, opening_on, press_at, put_down, ready_for, start_on,
+  three_balls_on,
+}
 import ./speaker { Speaker }
 
 with test_tabs, Speaker = SilentSpeaker {}
@@ -79,4 +82,43 @@ test "a second click counts from when the first was let go to when it goes down"
 
   wait_for_beat(tab, 13)
   expect figures(tab).has("Chorus 2")
+}
+
+test "a double press on Call it back calls one ball, though that's back between its halves" {
+  set_time_limit(120s)
+  device = each(Device.desktop, Device.phone)
+  tab = three_balls_on(device)
+  for beat in [7, 9] {
+    wait_for_beat(tab, beat)
+    tab.press("n")
+  }
+
+  wait_for_beat(tab, 13)
+  expect figures(tab).has("Chorus 4") and marked(tab) == ["Hi-hat 2 B"]
+  spot = middle_of(tab, "Call it back")
+
+  // On a phone it's a second finger that taps, while the first stays on the stage.
+  if device is :phone { tab.finger_down(css("#stage"), 541.0, 144.0, finger: 2) }
+  wait_for_beat(tab, 15)
+  wait(200ms)
+  press_at(tab, device, spot)
+  expect figures(tab).has("Beat 15")
+  wait_for_beat(tab, 16)
+  press_at(tab, device, spot)
+  wait_for_beat(tab, 21)
+  expect figures(tab).has("Chorus 4") and figures(tab).has("Applause 24")
+  expect listed(tab) == ["Kick 4", "Snare 4"] and tab.count(css(".waiting")) == 3
+}
+
+test "a double click on Mute is two presses, and doesn't hold up a throw" {
+  set_time_limit(120s)
+  tab = start_on(:desktop)
+  throw(tab, :kick, 4)
+  wait_for_beat(tab, 3)
+  tab.double_click("Mute")
+  expect tab.attribute("Mute", "aria-pressed") == "false"
+  wait_for_beat(tab, 4)
+  tab.point_at(css("#stage"), 631.0, 320.0)
+  tab.pointer_down()
+  expect news(tab) == "Hi-hat joins in, every 2 beats."
 }

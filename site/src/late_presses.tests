@@ -3,7 +3,7 @@ import test_tabs { BrowserTab, becomes_true, css, wait }
 import ./app
 import ./layout { Point }
 import ./playing { SilentSpeaker, aim, called, figures, listed, news, throw, wait_for_beat }
-import ./pressing { Device, middle_of, opening_on, press_at }
+import ./pressing { Device, middle_of, opening_on, press_at, three_balls_on }
 import ./speaker { Speaker }
 
 with test_tabs, Speaker = SilentSpeaker {}
@@ -62,15 +62,6 @@ test "a late space bar on Keep throws nothing, and a later one throws" {
   expect news(tab) == "Snare joins in, every 4 beats."
   wait_for_beat(tab, 16)
   expect figures(tab).has("Applause 15") and figures(tab).has("Drops 0 of 3")
-}
-
-// A kick, a hi-hat and a snare are in the air, and none is waiting.
-fn three_balls_on(device: Device) -> BrowserTab {
-  tab = opening_on(device, 4)
-  tab.press("n")
-  wait_for_beat(tab, 7)
-  throw(tab, :snare, 4)
-  tab
 }
 
 // Returns in the very frame when the called ball is back.

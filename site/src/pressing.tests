@@ -31,6 +31,15 @@ pub fn opening_on(device: Device, beat: Int) -> BrowserTab {
   tab
 }
 
+// A kick, a hi-hat and a snare are in the air, and none is waiting.
+pub fn three_balls_on(device: Device) -> BrowserTab {
+  tab = opening_on(device, 4)
+  tab.press("n")
+  wait_for_beat(tab, 7)
+  throw(tab, :snare, 4)
+  tab
+}
+
 pub fn middle_of(tab: BrowserTab, target: Str) -> Point {
   box = tab.bounding_box(target)
   Point { x: box.x + box.width / 2.0, y: box.y + box.height / 2.0 }

@@ -205,3 +205,18 @@ test "a first throw that's made behind the help leaves the show paused" {
   expect tab.is_visible("Intermission") and figures(tab).has("Beat 1")
   expect listed(tab) == ["Bell 6"]
 }
+
+test "of two fingers on the stage, only the newer throws" {
+  set_time_limit(120s)
+  tab = start_on(:phone)
+  throw(tab, :kick, 4)
+  wait_for_beat(tab, 2)
+  tab.finger_down(css("#stage"), 541.0, 144.0)
+  tab.finger_down(css("#stage"), 387.0, 320.0, finger: 2)
+  wait_for_beat(tab, 3)
+  tab.finger_up()
+  expect listed(tab) == ["Kick 4"]
+  wait_for_beat(tab, 4)
+  tab.finger_up(finger: 2)
+  expect listed(tab) == ["Kick 4", "Hi-hat 2"] and figures(tab).has("Drops 0 of 3")
+}
