@@ -2,7 +2,7 @@
 import widgets/toasts
 import widgets/tooltips
 import ./cards { Finale, Intermission }
-import ./doubles
+import ./clicks
 import ./game
 import ./keys
 import ./panel { Panel }
@@ -23,8 +23,8 @@ view Page() {
   <main
     class="theater dark"
     on.keydown={keys.press(event)}
-    on.pointerdown={doubles.pointer_down(event)}
-    on.pointerup={doubles.pointer_up(event)}
+    on.pointerdown={clicks.pointer_down(event)}
+    on.pointerup={clicks.pointer_up(event)}
   >
     <Panel/>
     <div class="stage">

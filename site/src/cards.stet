@@ -1,6 +1,6 @@
 // The cards that hang over the stage when the show has ended or is paused.
 import icons { Icon }
-import ./doubles
+import ./doubles { OpenerButton }
 import ./game
 import ./share { ShareButton }
 import ./show { Ending }
@@ -31,16 +31,7 @@ pub view Finale(ending: Ending) {
       }
     </p>
     <div class="row">
-      <button
-        class="primary"
-        autofocus
-        on.click={
-          doubles.begin(event)
-          game.start()
-        }
-      >
-        "Play again"
-      </button>
+      <OpenerButton class="primary" autofocus on.press={game.start()}>"Play again"</OpenerButton>
       <button on.click={game.play_encore()}><Icon name={icons.ear}/>"Encore"</button>
       <ShareButton/>
     </div>
@@ -52,24 +43,8 @@ pub view Intermission() {
     <h2>"Intermission"</h2>
     <p>"The balls will wait."</p>
     <div class="row">
-      <button
-        class="primary"
-        autofocus
-        on.click={
-          doubles.begin(event)
-          game.resume()
-        }
-      >
-        "Carry on"
-      </button>
-      <button
-        on.click={
-          doubles.begin(event)
-          game.start()
-        }
-      >
-        "Start over"
-      </button>
+      <OpenerButton class="primary" autofocus on.press={game.resume()}>"Carry on"</OpenerButton>
+      <OpenerButton on.press={game.start()}>"Start over"</OpenerButton>
     </div>
   </section>
 }

@@ -1,41 +1,45 @@
-// The second half of a double click or tap does nothing, whatever the first half has put there.
-import browser
-import ./presses { Press, is_by_key, is_finger }
+// Whether a press is the second half of a double click or tap, which does nothing. There are three
+// rules, which differ on purpose. On any other button, such as Mute, a double is two presses.
+import ./presses { Press, distance, double_reach, doubt_ms, entry_double_tap_ms, is_by_key }
 
-pub var first_half: Press? = none
+// The first rule is for an opener, which is a click or tap that hurries, starts or carries on a
+// show, or closes the help. Its second half may land on anything, so it's known by time and place.
+pub type Opener { press: Press? = none }
 
-// Whether the click that the browser is about to send comes from a second half.
-var drops_click = false
+pub var last_opener = Opener {}
 
-// Call this with each click that hurries, starts or carries on a show, or closes the help.
-pub fn begin(click: PointerEvent) {
-  if not is_by_key(click) { @first_half = Press(click) }
+pub fn note_opener(click: PointerEvent) {
+  if not is_by_key(click) { @last_opener = Opener { press: Press(click) } }
 }
 
-pub fn is_second_half(event: PointerEvent) -> Bool {
-  @first_half is some(first) and Press(event).is_second_half_of(first)
+// A button that hurries, starts or carries on a show.
+pub view OpenerButton(on.press, children: view(), ...button) {
+  <button
+    on.click={
+      note_opener(event)
+      on.press()
+    }
+    ...
+  >
+    children()
+  </button>
 }
 
-pub fn pointer_down(event: PointerEvent) {
-  if is_finger(event) { return }
-  @drops_click = is_second_half(event)
-  if @drops_click { event.prevent_default() }
+pub fn Opener.is_doubled_by(self, event: PointerEvent) -> Bool {
+  first = @press else return false
+  second = Press(event)
+  second.at - first.at <= doubt_ms and distance(second.place, first.place) <= double_reach
 }
 
-pub fn pointer_up(event: PointerEvent) {
-  if is_finger(event) { @drops_click = is_second_half(event) }
-}
+// The second is for a button that calls or keeps a ball, and goes by the browser's count. A second
+// click would undo the first, or call a ball that has moved there.
+pub fn is_second_click(click: PointerEvent) -> Bool { click.click_count >= 2 }
 
-// These hear an event before any element does, so no button has to ask. Preventing the default of a
-// pointerdown or a touchend keeps the focus where the first half left it.
-task drop_second_halves {
-  document.on_pointerdown(_ => @drops_click = false, capture: true)
-  document.on_touchend(event => if @drops_click { event.prevent_default() }, capture: true)
-  document.on_click(event => drop_click(event), capture: true)
-  await sleep(forever)
-}
+// The third is for a finger on a ball's entry, since a browser may count both of its taps as first
+// clicks. `was_called` is whether the ball was on its way back just before the tap.
+pub data EntryTap { at: F64, was_called: Bool }
 
-fn drop_click(click: MouseEvent) {
-  if @drops_click and click.detail > 0 { click.stop_propagation() }
-  @drops_click = false
+// A quick tap is a press of its own unless it would undo the last, as it wouldn't after K.
+pub fn EntryTap.is_doubled_by(self, second: EntryTap) -> Bool {
+  second.at - @at < entry_double_tap_ms and second.was_called != @was_called
 }

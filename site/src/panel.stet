@@ -1,6 +1,6 @@
 // The column beside the stage: a playbill in the lobby, and the figures during a show.
 import icons { Icon }
-import ./doubles
+import ./doubles { OpenerButton }
 import ./game
 import ./ladder { Ladder }
 import ./share { ShareButton }
@@ -24,16 +24,7 @@ view Playbill() {
       "Throw a ball at a drum, and the drummer keeps it going. Every chorus he grows an arm "
       "and wants another ball. But no hand can catch two at once."
     </p>
-    <button
-      class="primary"
-      autofocus
-      on.click={
-        doubles.begin(event)
-        game.start()
-      }
-    >
-      "Start the show"
-    </button>
+    <OpenerButton class="primary" autofocus on.press={game.start()}>"Start the show"</OpenerButton>
     <button on.click={game.set_listening(not game.is_listening)}>
       <Icon name={icons.ear}/>
       if game.is_listening { "Stop listening" } else { "Listen to this pattern" }

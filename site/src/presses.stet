@@ -1,12 +1,15 @@
-// What a press is taken to mean, when the page can't be sure.
+// What a press is, and every time and distance by which the page judges one.
 import page { Rect }
 import ./layout { Point }
 
 // For this long, a press may have been meant for what the page was showing before.
-const doubt_ms = 500.0
+pub const doubt_ms = 500.0
 
 // The halves of a double click or tap are at most this many pixels apart.
-const double_reach = 50.0
+pub const double_reach = 50.0
+
+// Two taps on a ball's entry in the list are a double tap if they come quicker than this.
+pub const entry_double_tap_ms = 350.0
 
 // A finger that strays further than this many pixels is swiping, much as a browser would judge.
 const tap_reach = 15.0
@@ -18,13 +21,9 @@ pub fn Press.new(event: PointerEvent) -> Press {
   Press { at: event.time_stamp, place: Point { x: event.client_x, y: event.client_y } }
 }
 
-pub fn Press.is_second_half_of(self, first: Press) -> Bool {
-  @at - first.at <= doubt_ms and distance(@place, first.place) <= double_reach
-}
-
 pub fn is_swipe(from: Point, to: Point) -> Bool { distance(from, to) > tap_reach }
 
-fn distance(a: Point, b: Point) -> F64 { (a.x - b.x).hypot(a.y - b.y) }
+pub fn distance(a: Point, b: Point) -> F64 { (a.x - b.x).hypot(a.y - b.y) }
 
 // A mouse counts as its button goes down, and a finger or a pen as it's lifted.
 pub fn is_finger(event: PointerEvent) -> Bool { event.touch or event.pen }

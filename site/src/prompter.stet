@@ -1,5 +1,5 @@
 // The strip under the stage, which says what's just happened and what to do next.
-import ./doubles
+import ./doubles { OpenerButton }
 import ./game { Attempt }
 import ./keys
 import ./show { Show, curtain_waiting }
@@ -41,21 +41,15 @@ view Corner() {
         class="primary"
         data-tip="Call the marked ball"
         data-tip-keys="B"
-        on.click={if event.click_count < 2 { game.call_marked() }}
+        on.click={if not doubles.is_second_click(event) { game.call_marked() }}
         on.keydown={keys.press_on_call_button(event)}
       >
         "Call it back"
       </button>
     } else {
-      <button
-        disabled={not game.can_hurry}
-        on.click={
-          doubles.begin(event)
-          game.hurry()
-        }
-      >
+      <OpenerButton disabled={not game.can_hurry} on.press={game.hurry()}>
         "Next chorus"
-      </button>
+      </OpenerButton>
     }
   </div>
 }

@@ -1,15 +1,11 @@
 // The list of the balls in the air, from which one can be called back, and then kept.
+import ./doubles { EntryTap }
 import ./game
 import ./keys
 import ./presses { is_by_key, is_finger }
 import ./throws { Throw }
 import ./vacancies
 import ./words { name_of }
-
-const double_tap_ms = 350.0
-
-// When a finger pressed an entry, and whether its ball was on its way back before that.
-data Tap { at: F64, was_called: Bool }
 
 pub view Roster() {
   <div class="roster">
@@ -25,7 +21,7 @@ pub view Roster() {
 view Entry(throw: Throw) {
   var is_touched = false
   var is_late = false
-  var last_tap: Tap? = none
+  var last_tap: EntryTap? = none
 
   live keeps = throw.is_called() and game.can_keep
 
@@ -38,18 +34,10 @@ view Entry(throw: Throw) {
     // A browser moves a tap that's a little off onto the nearest button, so both places count.
     if not is_by_key(click) and (@is_late or vacancies.is_late_press(click)) { return }
 
-    // The second click of a double click would undo the first, or call a ball that has moved here.
-    if click.click_count >= 2 { return }
-
-    // A browser may count both taps of a double tap as first clicks.
+    if doubles.is_second_click(click) { return }
     if @is_touched and not is_by_key(click) {
-      tap = Tap { at: click.time_stamp, was_called: throw.is_called() }
-      if @last_tap is some(last)
-          and tap.at - last.at < double_tap_ms
-          and tap.was_called != last.was_called {
-        return
-      }
-
+      tap = EntryTap { at: click.time_stamp, was_called: throw.is_called() }
+      if @last_tap is some(last) and last.is_doubled_by(tap) { return }
       @last_tap = tap
     }
 

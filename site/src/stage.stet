@@ -1,12 +1,12 @@
 // The picture of the stage, and the pointer that aims and throws on it.
 import ./balls { Balls }
-import ./doubles
+import ./doubles { Opener }
 import ./drummer { Drummer }
 import ./drums { DrumKit }
 import ./game
 import ./layout { Layout, Point, narrow, stage_height, wide }
 import ./next_ball { NextBall, Shout }
-import ./presses { Press, is_finger }
+import ./presses { is_finger }
 import ./scenery { Scenery }
 import ./show { Aim, max_drops }
 import ./staff { Staff }
@@ -15,7 +15,7 @@ data Finger {
   id: Int,
   aim: Aim,
   // The press that it may be the second half of, which can't be one that came after it landed.
-  first_half: Press?,
+  opener: Opener,
   // The aim to go back to if it is.
   earlier_aim: Aim,
 }
@@ -36,7 +36,7 @@ fn layout_for_window() -> Layout {
 }
 
 fn would_throw(event: PointerEvent) -> Bool {
-  game.takes_throws and not doubles.is_second_half(event)
+  game.takes_throws and not doubles.last_opener.is_doubled_by(event)
 }
 
 pub view Stage() {
@@ -68,7 +68,7 @@ pub view Stage() {
 
   fn follow(event: PointerEvent) {
     earlier_aim = game.aim
-    @finger = Finger { id: event.id, aim: earlier_aim, first_half: doubles.first_half, earlier_aim }
+    @finger = Finger { id: event.id, aim: earlier_aim, opener: doubles.last_opener, earlier_aim }
     aim(event)
   }
 
@@ -92,7 +92,7 @@ pub view Stage() {
     lifted = @finger else return
     if lifted.id != event.id { return }
     @finger = none
-    if lifted.first_half is some(first) and Press(event).is_second_half_of(first) {
+    if lifted.opener.is_doubled_by(event) {
       game.take_aim(lifted.earlier_aim)
     } else {
       game.let_go()

@@ -51,7 +51,7 @@ pub view Toolbar() {
   </div>
   if @shows_help {
     // The dialog hears a click on its button or its backdrop after that has closed it.
-    <Help on.close={close_help()} on.click={if not @shows_help { doubles.begin(event) }}/>
+    <Help on.close={close_help()} on.click={if not @shows_help { doubles.note_opener(event) }}/>
   }
 }
 
