@@ -1,6 +1,6 @@
 // Whether a press is the second half of a double click or tap, which does nothing. There are three
 // rules, which differ on purpose. On any other button, such as Mute, a double is two presses.
-import ./presses { Press, distance, double_reach, doubt_ms, entry_double_tap_ms, is_by_key }
+import ./presses { Press, double_reach, doubt_ms, entry_double_tap_ms, is_by_key }
 
 // The first rule is for an opener, which is a click or tap that hurries, starts or carries on a
 // show, or closes the help. Its second half may land on anything, so it's known by time and place.
@@ -28,7 +28,7 @@ pub view OpenerButton(on.press, children: view(), ...button) {
 pub fn Opener.is_doubled_by(self, event: PointerEvent) -> Bool {
   first = @press else return false
   second = Press(event)
-  second.at - first.at <= doubt_ms and distance(second.place, first.place) <= double_reach
+  second.at - first.at <= doubt_ms and second.distance_to(first) <= double_reach
 }
 
 // The second is for a button that calls or keeps a ball, and goes by the browser's count. A second

@@ -12,7 +12,7 @@ pub const double_reach = 50.0
 pub const entry_double_tap_ms = 350.0
 
 // A finger that strays further than this many pixels is swiping, much as a browser would judge.
-const tap_reach = 15.0
+pub const tap_reach = 15.0
 
 // Its time is in milliseconds on the clock of the frames, and its place is in the window's pixels.
 pub data Press { at: F64, place: Point }
@@ -21,9 +21,9 @@ pub fn Press.new(event: PointerEvent) -> Press {
   Press { at: event.time_stamp, place: Point { x: event.client_x, y: event.client_y } }
 }
 
-pub fn is_swipe(from: Point, to: Point) -> Bool { distance(from, to) > tap_reach }
-
-pub fn distance(a: Point, b: Point) -> F64 { (a.x - b.x).hypot(a.y - b.y) }
+pub fn Press.distance_to(self, other: Press) -> F64 {
+  (@place.x - other.place.x).hypot(@place.y - other.place.y)
+}
 
 // A mouse counts as its button goes down, and a finger or a pen as it's lifted.
 pub fn is_finger(event: PointerEvent) -> Bool { event.touch or event.pen }
