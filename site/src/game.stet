@@ -11,7 +11,6 @@ import ./sound_track
 import ./speaker { Speaker }
 import ./throws { Throw }
 import ./timing { beat_ms, beats_in_frame }
-import ./vacancies
 
 // A ball that the player let go at the time `at`, and what became of it.
 pub data Attempt { throw: Throw, at: F64, refusal: Refusal? }
@@ -27,7 +26,10 @@ pub var lobby = opening_bill(router.query("pattern"))
 pub var performance = Show()
 pub var aim = Aim { drum: :kick, height: 4 }
 pub var attempt: Attempt? = none
+
+// The last ball to have come back, and the time of the frame on which it did, in milliseconds.
 pub var landed: Throw? = none
+pub var landing_frame: F64? = none
 
 // The ball that the pointer or the keyboard is on, in the list. It's known by the beat of its
 // throw, which a call doesn't change.
@@ -131,7 +133,7 @@ fn advance(beats: F64, frame: F64) {
     @performance.tick()
     if returning?.last_catch == @performance.beat {
       @landed = returning
-      vacancies.note_return(frame)
+      @landing_frame = frame
     }
   }
 }
@@ -157,6 +159,7 @@ pub fn start() {
   @performance = Show()
   @attempt = none
   @landed = none
+  @landing_frame = none
   @singled_start = none
   @now = F64(@performance.beat)
   @grown_arms = F64(@performance.arms)

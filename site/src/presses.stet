@@ -1,5 +1,13 @@
 // What a press is, and every time and distance by which the page judges one.
-import page { Rect }
+//
+// A press gets from the pointer to a move in game.stet by one of two routes:
+// - On the stage, aiming.stet aims and throws.
+// - On a button, it's a click, which second_finger.stet has the page send if the browser wouldn't.
+//   clicks.stet lets that through or swallows it, and the button's handler makes the move. A ball's
+//   entry asks entry_presses.stet first.
+//
+// On the way, doubles.stet says whether it's the second half of a double, and vacancies.stet
+// whether it's a late try to keep a ball. Keys go through keys.stet.
 import ./layout { Point }
 
 // For this long, a press may have been meant for what the page was showing before.
@@ -30,15 +38,3 @@ pub fn is_finger(event: PointerEvent) -> Bool { event.touch or event.pen }
 
 // A click that a key caused has no count, and no true place.
 pub fn is_by_key(click: PointerEvent) -> Bool { click.click_count == 0 }
-
-// Where a ball's entry was in the list, and when the ball came back and left it.
-pub data Vacancy { since: F64, box: Rect }
-
-// On a busy page, a press can be heard after a return that it came before. That one is late too.
-pub fn Vacancy.is_fresh(self, at: F64) -> Bool { at - @since <= doubt_ms }
-
-pub fn Vacancy.covers(self, press: Press) -> Bool {
-  @is_fresh(press.at)
-    and @box.x <= press.place.x <= @box.x + @box.width
-    and @box.y <= press.place.y <= @box.y + @box.height
-}

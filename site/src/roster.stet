@@ -1,9 +1,21 @@
 // The list of the balls in the air, from which one can be called back, and then kept.
+import page
 import ./entry_presses { entry_presses }
 import ./game
 import ./keys
 import ./throws { Throw }
+import ./vacancies { Vacancy }
 import ./words { name_of }
+
+const called_entry = ".roster .called"
+
+// A file's task runs before the page is drawn again, so the entry is still there to be measured.
+task note_vacancy {
+  run while game.landing_frame is some(frame)
+
+  box = page.rect(called_entry) else return
+  vacancies.note(Vacancy { since: frame, box }, page.exists("{called_entry}:focus"))
+}
 
 pub view Roster() {
   <div class="roster">
