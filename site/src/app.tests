@@ -1,10 +1,11 @@
 import test_tabs { BrowserTab, becomes_true, css, open_tab, wait }
 import ./link
-import ./long_show { long_show }
 import ./playing {
   SilentSpeaker, aim, dots, drop_three, figures, follow_the_lights, news, position, start_show,
-  throw, wait_for_beat,
+  strikes_heard, throw, wait_for_beat,
 }
+import ./pressing { Opener, ready_for }
+import ./rehearsing { long_show }
 
 with test_tabs, Speaker = SilentSpeaker {}
 
@@ -44,13 +45,7 @@ test "two throws interlock, and each drum sounds on just the beats when it's str
   wait_for_beat(tab, 4)
   throw(tab, :snare, 6)
   wait_for_beat(tab, 16)
-
-  // A beat lasts 400 ms, and the first strike is on beat 4.
-  first = Speaker.play.calls[0].args.at
-  heard = Speaker.play.calls.map(
-    call => "{call.args.strike.drum.name} {(4.0 + (call.args.at - first) / 400.0).to_fixed(2)}"
-  )
-  expect heard
+  expect strikes_heard()
     == ["kick 4.00", "kick 8.00", "snare 9.00", "kick 12.00", "snare 15.00", "kick 16.00"]
   expect figures(tab)[..2] == ["Applause 11", "Per strike +2"]
 }
@@ -341,45 +336,16 @@ test "a double click that closes the help doesn't throw a ball" {
   expect tab.count(css(".juggled")) == 0
 }
 
-type Cover = playbill | finale | intermission | help | backdrop
-
-// Brings up something that stands between the player and a ball, and gives what puts it away.
-fn cover_stage(tab: BrowserTab, cover: Cover) -> Text {
-  match cover {
-    :playbill => {
-      tab.resize(390, 760)
-      tab.reload()
-      "Start the show"
-    }
-    :finale => {
-      drop_three(tab)
-      "Play again"
-    }
-    :intermission => {
-      throw(tab, :kick, 4)
-      wait_for_beat(tab, 3)
-      tab.click("Pause")
-      "Carry on"
-    }
-    :help => {
-      tab.click("How to play")
-      "Got it"
-    }
-    :backdrop => {
-      tab.click("How to play")
-      tab.point_at(css("dialog"), -100.0, 100.0)
-      css("dialog")
-    }
-  }
-}
-
 test "after any double click that uncovers the stage, it takes another click to throw" {
   set_time_limit(120s)
-  tab = start_show()
-  wait(1s)
-  cover = each(Cover.playbill, Cover.finale, Cover.intermission, Cover.help, Cover.backdrop)
-  tab.double_click(cover_stage(tab, cover))
-  balls = if cover is :intermission { 1 } else { 0 }
+  opener = each(Opener.all.filter(opener => opener is not :hurry))
+  (tab, _) = ready_for(opener, :desktop)
+
+  // These put the second click on the stage, where a card's button already is.
+  if opener is :start { tab.resize(390, 760) }
+  if opener is :backdrop { tab.point_at(css("dialog"), -100.0, 100.0) }
+  tab.double_click(if opener is :backdrop { css("dialog") } else { opener.label })
+  balls = if opener is :carry_on { 1 } else { 0 }
   expect tab.count(css(".juggled")) == balls and figures(tab).has("Drops 0 of 3")
   wait(400ms)
   tab.point_at(css("#stage"), 105.0, 232.0)

@@ -2,22 +2,19 @@
 import test_tabs { BrowserTab, becomes_true, css, wait }
 import ./app
 import ./playing {
-  SilentSpeaker, advice, aim, called, dots, figures, is_offered, listed, marked, news, opening_to,
-  position, start_show, throw, throw_kick_and_hat, wait_for_beat,
+  SilentSpeaker, advice, aim, call_hat, call_kick, call_snare, called, dots, figures, is_offered,
+  listed, marked, news, opening_to, position, start_show, strikes_heard, three_balls_to, throw,
+  wait_for_beat,
 }
-import ./pressing { three_balls_on }
 import ./speaker { Speaker }
 
 with test_tabs, Speaker = SilentSpeaker {}
-
-const kick = "Call back the kick at height 4"
-const hat = "Call back the hi-hat at height 2"
 
 test "a called ball is heard once more, and can then be thrown at another drum" {
   set_time_limit(120s)
   tab = opening_to(6)
   expect listed(tab) == ["Kick 4", "Hi-hat 2"]
-  tab.click(kick)
+  tab.click(call_kick)
   wait_for_beat(tab, 8)
   expect figures(tab).has("Per strike +2") and tab.count(css(".waiting")) == 0
   expect tab.texts(css(".line"))[2] == "4"
@@ -29,33 +26,25 @@ test "a called ball is heard once more, and can then be thrown at another drum" 
   throw(tab, :snare, 6)
   expect listed(tab) == ["Hi-hat 2", "Snare 6"]
   wait_for_beat(tab, 25)
-
-  // A beat lasts 400 ms, and the first strike is on beat 4.
-  first = Speaker.play.calls[0].args.at
-  heard = Speaker.play.calls
-    .filter(call => call.args.strike.drum != :hat)
-    .map(
-      call => "{call.args.strike.drum.name} {(4.0 + (call.args.at - first) / 400.0).to_fixed(1)}"
-    )
-  expect heard == ["kick 4.0", "kick 8.0", "snare 18.0", "snare 24.0"]
+  expect strikes_heard(except: :hat) == ["kick 4.00", "kick 8.00", "snare 18.00", "snare 24.00"]
 }
 
 test "no ball can be called during a pause, while one is on its way back, or when it's alone" {
   tab = opening_to(9)
   tab.press("p")
-  for ball in [kick, hat] {
+  for ball in [call_kick, call_hat] {
     expect not is_offered(tab, ball)
     tab.fire_event(ball, "click")
   }
 
   tab.press("p")
-  expect called(tab).is_empty() and is_offered(tab, hat) and tab.is_enabled("Next chorus")
-  tab.click(kick)
+  expect called(tab).is_empty() and is_offered(tab, call_hat) and tab.is_enabled("Next chorus")
+  tab.click(call_kick)
   tab.press("n")
   for beat in [9, 12, 13] {
     wait_for_beat(tab, beat)
-    expect not is_offered(tab, hat)
-    tab.fire_event(hat, "click")
+    expect not is_offered(tab, call_hat)
+    tab.fire_event(call_hat, "click")
     expect called(tab) == if beat < 13 { ["Kick 4"] } else { List<Text>() }
   }
 
@@ -66,15 +55,14 @@ type Means = mouse | double_click | finger | enter | space
 
 test "a call by any means throws nothing, and the space bar then throws at once" {
   set_time_limit(120s)
-  tab = start_show()
-  throw_kick_and_hat(tab)
+  tab = opening_to(4)
   tab.press("n")
   wait_for_beat(tab, 7)
   aim(tab, :snare, 4)
   match each(Means.mouse, Means.double_click, Means.finger, Means.enter, Means.space) {
-    :mouse => tab.click(kick)
-    :double_click => tab.double_click(kick)
-    :finger => tab.tap(kick)
+    :mouse => tab.click(call_kick)
+    :double_click => tab.double_click(call_kick)
+    :finger => tab.tap(call_kick)
     :enter => {
       tab.press("tab")
       tab.press("enter")
@@ -96,7 +84,7 @@ test "the space bar throws again after the keyboard leaves the list" {
   wait_for_beat(tab, 7)
   aim(tab, :snare, 4)
   tab.press("tab")
-  expect tab.is_focused(kick)
+  expect tab.is_focused(call_kick)
   tab.press(each("escape", "right"))
   tab.press("space")
   expect listed(tab).size == 3 and called(tab).is_empty()
@@ -105,7 +93,7 @@ test "the space bar throws again after the keyboard leaves the list" {
 test "a refusal still names a ball that has since come back" {
   set_time_limit(120s)
   tab = opening_to(33)
-  tab.click(kick)
+  tab.click(call_kick)
   throw(tab, :snare, 4)
   expect tab.texts(css(".returning")) == ["Kick 4 is coming back on beat 37."]
   for beat in [33, 40] {
@@ -120,7 +108,7 @@ test "a ball that will be back before the chorus ends brings the curtain at once
   set_time_limit(120s)
   tab = opening_to(62)
   expect tab.texts(css(".chorus")) == ["Chorus 3"]
-  tab.click(hat)
+  tab.click(call_hat)
   expect tab.texts(css(".chorus")) == ["Curtain!"] and tab.count(css(".waiting")) == 1
   expect tab.texts(css(".prompter p")) == [
     "Hi-hat was called back.",
@@ -136,7 +124,7 @@ test "a ball that will be back before the chorus ends brings the curtain at once
 test "a ball that's back as the next chorus begins makes three waiting" {
   set_time_limit(120s)
   tab = opening_to(62)
-  tab.click(kick)
+  tab.click(call_kick)
   expect tab.texts(css(".chorus")) == ["Chorus 3"]
   wait_for_beat(tab, 65)
   expect figures(tab).has("Applause 92") and figures(tab).has("Chorus 3")
@@ -153,7 +141,7 @@ test "the encore and the link leave out a ball that was on its way back" {
   wait_for_beat(tab, 35)
   throw(tab, :snare, 3)
   wait_for_beat(tab, 37)
-  tab.click(kick)
+  tab.click(call_kick)
   throw(tab, :snare, 2)
   wait(3s)
   expect tab.texts(css(".prompter p"))
@@ -197,11 +185,11 @@ test "the marked ball saves a show, which ends later with four waiting" {
   expect figures(tab)[..3] == ["Applause 222", "Per strike +2", "Chorus 5"]
   expect tab.count(css(".waiting")) == 2 and marked(tab).is_empty()
 
-  tab.click(kick)
+  tab.click(call_kick)
   wait_for_beat(tab, 133)
 
   // The snare is where the kick has just been, so only a key can call it on this beat.
-  tab.press_in("Call back the snare at height 4", "enter")
+  tab.press_in(call_snare, "enter")
   wait_for_beat(tab, 135)
   expect listed(tab) == ["Conga 6", "Bell 6"]
   expect (tab.count(css(".juggled")), tab.count(css(".waiting"))) == (2, 4)
@@ -220,7 +208,7 @@ test "the marked ball saves a show, which ends later with four waiting" {
 test "a called ball looks different, and is drawn all the way to its last hand" {
   tab = opening_to(6)
   expect tab.count(css(".juggled.called")) == 0
-  tab.click(kick)
+  tab.click(call_kick)
   expect tab.count(css(".juggled.called")) == 1 and tab.count(css(".called.juggled.tone-kick")) == 1
   wait_for_beat(tab, 9)
   tab.set_frame_rate(60)
@@ -236,7 +224,7 @@ test "the chart and the lights allow for a call at once" {
   tab = opening_to(6)
   aim(tab, :kick, 4)
   expect tab.count(css(".lights circle")) == 0
-  tab.click(kick)
+  tab.click(call_kick)
   expect dots(tab, ".caught .tone-kick", 2) == [9]
   expect dots(tab, ".caught .tone-kick", 1).all(beat => beat < 9)
 
@@ -254,16 +242,13 @@ test "a call takes a clash off the chart, unless it's with the ball's last catch
   throw(tab, :snare, height)
   expect news(tab).starts_with("Refused! On beat {beat},") and news(tab).ends_with("kick ball.")
   expect tab.count(css(".clash")) == 1
-  tab.click(kick)
+  tab.click(call_kick)
   expect tab.count(css(".clash")) == crosses
 }
 
 test "the hint's button calls the marked ball by any means, and throws nothing" {
   set_time_limit(120s)
-  tab = opening_to(4)
-  tab.press("n")
-  wait_for_beat(tab, 7)
-  throw(tab, :snare, 4)
+  tab = three_balls_to(7)
   for beat in [9, 13] {
     tab.press("n")
     wait_for_beat(tab, beat)
@@ -284,7 +269,7 @@ fn is_singled_out(tab: BrowserTab, drum: Str) -> Bool {
 test "the pointer or the keyboard singles a ball out, until it moves on or the ball is back" {
   tab = opening_to(6)
   expect tab.count(css(".halo, .faded")) == 0
-  tab.hover(hat)
+  tab.hover(call_hat)
   expect is_singled_out(tab, "hat")
   tab.hover("Mute")
   expect tab.count(css(".halo, .faded")) == 0
@@ -295,7 +280,7 @@ test "the pointer or the keyboard singles a ball out, until it moves on or the b
 
   tab.press("escape")
   expect tab.count(css(".halo, .faded")) == 0
-  tab.click(hat)
+  tab.click(call_hat)
   expect is_singled_out(tab, "hat")
   wait_for_beat(tab, 8)
   expect tab.count(css(".halo, .faded")) == 0
@@ -318,14 +303,13 @@ test "of two balls with one name, just the one that's clicked is called" {
 
 test "an entry keeps the focus as an older ball leaves the list, and Space calls it at once" {
   set_time_limit(120s)
-  tab = three_balls_on(:desktop)
-  wait_for_beat(tab, 9)
-  tab.click(kick)
+  tab = three_balls_to(9)
+  tab.click(call_kick)
   tab.hover(css("#stage"))
   for _ in 0..3 { tab.press("tab") }
   wait_for_beat(tab, 13)
   expect listed(tab) == ["Hi-hat 2", "Snare 4"] and is_singled_out(tab, "snare")
-  expect tab.is_focused("Call back the snare at height 4")
+  expect tab.is_focused(call_snare)
   tab.press("space")
   expect tab.texts(css(".returning")) == ["Snare 4 is coming back on beat 15."]
   expect listed(tab).size == 2 and figures(tab).has("Drops 0 of 3")

@@ -2,20 +2,20 @@
 import test_tabs { BrowserTab, css, wait }
 import ./app
 import ./layout { Point }
-import ./playing { SilentSpeaker, figures, listed, marked, news, throw, wait_for_beat }
-import ./pressing {
-  Device, Opener, lift, middle_of, opening_on, press_at, put_down, ready_for, start_on,
-  three_balls_on,
+import ./playing {
+  Device, SilentSpeaker, figures, listed, marked, news, opening_to, start_show, three_balls_to,
+  throw, wait_for_beat,
 }
+import ./pressing { Opener, lift, middle_of, press_at, put_down, ready_for }
 import ./speaker { Speaker }
 
 with test_tabs, Speaker = SilentSpeaker {}
 
 test "a double press on Next chorus cuts one chorus short, and a later press cuts another" {
   set_time_limit(120s)
-  device = each(Device.desktop, Device.phone)
+  device = each(Device.all)
   (presses_again, third_chorus_on, applause) = each((false, 41, 57), (true, 13, 15))
-  tab = opening_on(device, 8)
+  tab = opening_to(8, device: device)
   spot = middle_of(tab, "Next chorus")
   wait(240ms)
   press_at(tab, device, spot)
@@ -33,7 +33,7 @@ test "a double press on Next chorus cuts one chorus short, and a later press cut
 test "a slow double click on the pause's card throws no ball" {
   set_time_limit(120s)
   (button, in_air, waiting) = each(("Carry on", 2, 1), ("Start over", 0, 2))
-  tab = opening_on(:desktop, 4)
+  tab = opening_to(4)
   tab.press("n")
   wait_for_beat(tab, 5)
   tab.press("p")
@@ -52,7 +52,7 @@ fn state(tab: BrowserTab) -> List<Text> {
 
 test "after any press that can be doubled, another does nothing for half a second and 50 pixels" {
   set_time_limit(5m)
-  device = each(Device.desktop, Device.phone)
+  device = each(Device.all)
   (tab, first) = ready_for(each(Opener.all), device)
   press_at(tab, device, first)
   expect tab.count(css(".staff")) == 1 and tab.count(css("section, dialog")) == 0
@@ -86,8 +86,8 @@ test "a second click counts from when the first was let go to when it goes down"
 
 test "a double press on Call it back calls one ball, though that's back between its halves" {
   set_time_limit(120s)
-  device = each(Device.desktop, Device.phone)
-  tab = three_balls_on(device)
+  device = each(Device.all)
+  tab = three_balls_to(7, device: device)
   for beat in [7, 9] {
     wait_for_beat(tab, beat)
     tab.press("n")
@@ -112,7 +112,7 @@ test "a double press on Call it back calls one ball, though that's back between 
 
 test "a double click on Mute is two presses, and doesn't hold up a throw" {
   set_time_limit(120s)
-  tab = start_on(:desktop)
+  tab = start_show()
   throw(tab, :kick, 4)
   wait_for_beat(tab, 3)
   tab.double_click("Mute")

@@ -1,10 +1,6 @@
 import ./kit { Drum }
 import ./link
-import ./long_show { long_show }
-
-fn play_to(edit show: Show, beat: Int) {
-  for _ in show.beat..beat { show.tick() }
-}
+import ./rehearsing { long_show, play_to }
 
 fn join(edit show: Show, beat: Int, drum: Drum, height: Height) {
   play_to(edit show, beat)

@@ -2,24 +2,12 @@
 import test_tabs { BrowserTab, css, wait }
 import ./app
 import ./playing {
-  SilentSpeaker, advice, aim, called, dots, figures, is_offered, listed, marked, news, opening_to,
-  start_show, throw, wait_for_beat,
+  SilentSpeaker, advice, aim, call_hat, call_kick, called, dots, figures, is_offered, keep_kick,
+  listed, marked, news, opening_to, start_show, strikes_heard, three_balls_to, throw, wait_for_beat,
 }
 import ./speaker { Speaker }
 
 with test_tabs, Speaker = SilentSpeaker {}
-
-const kick = "Call back the kick at height 4"
-const hat = "Call back the hi-hat at height 2"
-const keep_kick = "Keep the kick at height 4"
-
-// A beat of the first chorus lasts 400 ms, and the first strike is on beat 4.
-fn kicks_heard() -> List<Text> {
-  first = Speaker.play.calls[0].args.at
-  Speaker.play.calls
-    .filter(call => call.args.strike.drum == :kick)
-    .map(call => (4.0 + (call.args.at - first) / 400.0).to_fixed(1))
-}
 
 fn link(tab: BrowserTab) -> Text? {
   tab.click("Copy link")
@@ -29,13 +17,13 @@ fn link(tab: BrowserTab) -> Text? {
 test "pressing a called ball's entry keeps it, and it misses no strike" {
   set_time_limit(120s)
   tab = opening_to(6)
-  tab.click(kick)
+  tab.click(call_kick)
   wait_for_beat(tab, 8)
   expect listed(tab) == ["Keep Kick 4 K", "Hi-hat 2"]
-  expect is_offered(tab, keep_kick) and not is_offered(tab, hat)
+  expect is_offered(tab, keep_kick) and not is_offered(tab, call_hat)
   tab.click(keep_kick)
   expect tab.count(css(".called, .keeps, .returning")) == 0
-  expect is_offered(tab, kick) and is_offered(tab, hat)
+  expect is_offered(tab, call_kick) and is_offered(tab, call_hat)
   expect dots(tab, ".caught .tone-kick", 2) == [9, 17, 25, 33]
   wait_for_beat(tab, 9)
   expect tab.count(css(".waiting")) == 0 and figures(tab).has("Per strike +2")
@@ -43,19 +31,19 @@ test "pressing a called ball's entry keeps it, and it misses no strike" {
   wait_for_beat(tab, 13)
   expect figures(tab).has("Applause 15")
   wait_for_beat(tab, 17)
-  expect kicks_heard() == ["4.0", "8.0", "12.0", "16.0"]
+  expect strikes_heard(except: :hat) == ["kick 4.00", "kick 8.00", "kick 12.00", "kick 16.00"]
 }
 
 fn expect_no_keeping(tab: BrowserTab) {
-  expect listed(tab)[0] == "Kick 4" and not is_offered(tab, kick)
+  expect listed(tab)[0] == "Kick 4" and not is_offered(tab, call_kick)
   tab.press("k")
-  tab.fire_event(kick, "click")
+  tab.fire_event(call_kick, "click")
   expect called(tab) == ["Kick 4"]
 }
 
 test "a double click just calls a ball, which can't be kept during a pause or once it's back" {
   tab = opening_to(6)
-  tab.double_click(kick)
+  tab.double_click(call_kick)
   wait_for_beat(tab, 7)
   expect is_offered(tab, keep_kick)
   tab.press("p")
@@ -73,47 +61,43 @@ test "a double tap just calls a ball, and a later one just keeps it" {
   set_time_limit(120s)
   tab = opening_to(5)
   gap = each(0ms, 300ms)
-  tab.tap(kick)
+  tab.tap(call_kick)
   wait(gap)
   tab.tap(keep_kick)
   expect called(tab) == ["Kick 4"]
   wait(400ms)
   tab.tap(keep_kick)
   wait(gap)
-  tab.tap(kick)
+  tab.tap(call_kick)
   expect called(tab).is_empty()
 
   // A key isn't part of a double tap, and nor is a tap on another ball.
-  tab.press_in(kick, "enter")
+  tab.press_in(call_kick, "enter")
   expect called(tab) == ["Kick 4"]
   tab.press("k")
-  tab.tap(hat)
+  tab.tap(call_hat)
   expect called(tab) == ["Hi-hat 2"]
 
   // Once K has kept a ball, the next tap calls it, however soon it comes.
   tab.press("k")
-  tab.tap(hat)
+  tab.tap(call_hat)
   expect called(tab) == ["Hi-hat 2"]
 }
 
 test "a double tap doesn't call the ball that moves under the finger" {
   set_time_limit(120s)
-  tab = opening_to(4)
-  tab.press("n")
-  wait_for_beat(tab, 7)
-  throw(tab, :snare, 4)
-  wait_for_beat(tab, 8)
+  tab = three_balls_to(8)
   wait(200ms)
-  tab.tap(kick)
+  tab.tap(call_kick)
   wait_for_beat(tab, 9)
-  tab.tap(hat)
-  expect listed(tab) == ["Hi-hat 2", "Snare 4"] and is_offered(tab, hat)
+  tab.tap(call_hat)
+  expect listed(tab) == ["Hi-hat 2", "Snare 4"] and is_offered(tab, call_hat)
 }
 
 test "keeping is no longer offered once a throw has taken the ball's room" {
   set_time_limit(120s)
   tab = opening_to(33)
-  tab.click(kick)
+  tab.click(call_kick)
   wait_for_beat(tab, 35)
   expect is_offered(tab, keep_kick)
   throw(tab, :snare, 6)
@@ -129,7 +113,7 @@ test "keeping by any means throws nothing, and the space bar then throws at once
   tab = opening_to(4)
   tab.press("n")
   wait_for_beat(tab, 5)
-  tab.click(kick)
+  tab.click(call_kick)
   wait_for_beat(tab, 7)
   aim(tab, :snare, 4)
   means = each(Means.mouse, Means.double_click, Means.finger, Means.enter, Means.space, Means.k)
@@ -151,7 +135,7 @@ test "keeping by any means throws nothing, and the space bar then throws at once
 
 test "a ball can be called, kept and called again on one beat" {
   tab = opening_to(6)
-  for entry in [kick, keep_kick, kick] { tab.click(entry) }
+  for entry in [call_kick, keep_kick, call_kick] { tab.click(entry) }
   expect tab.texts(css(".returning")) == ["Kick 4 is coming back on beat 9."]
 }
 
@@ -160,7 +144,7 @@ test "keeping a ball puts its clash back on the chart" {
   tab.press("n")
   wait_for_beat(tab, 9)
   throw(tab, :snare, 8)
-  tab.click(kick)
+  tab.click(call_kick)
   expect tab.count(css(".clash")) == 0
   tab.click(keep_kick)
   expect tab.count(css(".clash")) == 1
@@ -168,22 +152,22 @@ test "keeping a ball puts its clash back on the chart" {
 
 test "a ball can be called on the beat that another is kept" {
   tab = opening_to(9)
-  tab.click(kick)
+  tab.click(call_kick)
   expect tab.texts(css(".returning")) == ["Kick 4 is coming back on beat 13."]
   wait_for_beat(tab, 10)
   tab.press("k")
-  tab.click(hat)
+  tab.click(call_hat)
   wait_for_beat(tab, 12)
   expect tab.count(css(".waiting")) == 1 and listed(tab) == ["Kick 4"]
   expect figures(tab).has("Applause 12")
   wait(300ms)
-  expect kicks_heard() == ["4.0", "8.0", "12.0"]
+  expect strikes_heard(except: :hat) == ["kick 4.00", "kick 8.00", "kick 12.00"]
 }
 
 test "keeping a ball lifts the curtain at once" {
   set_time_limit(120s)
   tab = opening_to(62)
-  tab.click(hat)
+  tab.click(call_hat)
   wait_for_beat(tab, 63)
   expect tab.texts(css(".chorus")) == ["Curtain!"] and news(tab) == "Hi-hat was called back."
   tab.press("k")
@@ -197,7 +181,7 @@ test "keeping a ball lifts the curtain at once" {
 test "keeping gives back no drop, and the player can hurry or throw at once" {
   set_time_limit(120s)
   tab = opening_to(33)
-  tab.click(kick)
+  tab.click(call_kick)
   throw(tab, :snare, 4)
   wait_for_beat(tab, 34)
   expect news(tab).starts_with("Refused!") and not tab.is_visible("Next chorus")
@@ -211,7 +195,7 @@ test "keeping gives back no drop, and the player can hurry or throw at once" {
 test "a kept ball has its old place, and the hint, the lights and the link allow for it" {
   set_time_limit(5m)
   tab = opening_to(33)
-  tab.click(kick)
+  tab.click(call_kick)
   wait_for_beat(tab, 35)
   throw(tab, :snare, 4)
   wait_for_beat(tab, 36)
@@ -237,7 +221,7 @@ test "the finale isn't announced while a ball is on its way back, and the encore
   tab = opening_to(35)
   throw(tab, :snare, 4)
   wait_for_beat(tab, 126)
-  tab.click(kick)
+  tab.click(call_kick)
   expect tab.texts(css(".prompter p"))[1..]
     == ["Two balls are waiting, and nothing fits.", "Kick 4 is coming back on beat 129."]
   wait_for_beat(tab, 127)

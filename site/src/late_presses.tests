@@ -2,22 +2,21 @@
 import test_tabs { BrowserTab, becomes_true, css, wait }
 import ./app
 import ./layout { Point }
-import ./playing { SilentSpeaker, aim, called, figures, listed, news, throw, wait_for_beat }
-import ./pressing { Device, middle_of, opening_on, press_at, three_balls_on }
+import ./playing {
+  Device, SilentSpeaker, aim, call_hat, call_kick, call_snare, called, figures, keep_kick, listed,
+  news, opening_to, three_balls_to, throw, wait_for_beat,
+}
+import ./pressing { middle_of, press_at }
 import ./speaker { Speaker }
 
 with test_tabs, Speaker = SilentSpeaker {}
 
-const kick = "Call back the kick at height 4"
-const hat = "Call back the hi-hat at height 2"
-const snare = "Call back the snare at height 4"
-
 // Calls the kick on beat 58, and returns as it comes back, with the spot that was pressed.
 fn call_kick_on_58(device: Device) -> (BrowserTab, Point) {
-  tab = opening_on(device, 35)
+  tab = opening_to(35, device: device)
   throw(tab, :snare, 4)
   wait_for_beat(tab, 58)
-  spot = middle_of(tab, kick)
+  spot = middle_of(tab, call_kick)
   press_at(tab, device, spot)
   wait_for_beat(tab, 61)
   (tab, spot)
@@ -25,7 +24,7 @@ fn call_kick_on_58(device: Device) -> (BrowserTab, Point) {
 
 test "a late press on Keep doesn't call the ball that has moved there" {
   set_time_limit(5m)
-  device = each(Device.desktop, Device.phone)
+  device = each(Device.all)
   (tab, spot) = call_kick_on_58(device)
   press_at(tab, device, spot)
   expect called(tab).is_empty() and listed(tab) == ["Hi-hat 2", "Snare 4"]
@@ -38,8 +37,8 @@ test "a ball can be called at once from another spot, or later from that one" {
   set_time_limit(5m)
   (tab, _) = call_kick_on_58(:desktop)
   (beat, ball, notice) = each(
-    (61, snare, "Snare 4 is coming back on beat 63."),
-    (63, hat, "Hi-hat 2 is coming back on beat 64."),
+    (61, call_snare, "Snare 4 is coming back on beat 63."),
+    (63, call_hat, "Hi-hat 2 is coming back on beat 64."),
   )
   wait_for_beat(tab, beat)
   tab.click(ball)
@@ -48,11 +47,11 @@ test "a ball can be called at once from another spot, or later from that one" {
 
 test "a late space bar on Keep throws nothing, and a later one throws" {
   set_time_limit(120s)
-  tab = opening_on(:desktop, 6)
-  tab.click(kick)
+  tab = opening_to(6)
+  tab.click(call_kick)
   aim(tab, :snare, 4)
   tab.press("tab")
-  expect tab.is_focused("Keep the kick at height 4")
+  expect tab.is_focused(keep_kick)
   wait_for_beat(tab, 9)
   tab.press("space")
   expect tab.count(css(".waiting")) == 1 and listed(tab) == ["Hi-hat 2"]
@@ -77,9 +76,9 @@ test "all of any ball's entry is dead for half a second after it's back, and no 
 
   // The narrowest list scrolls, so its entries can slide either way.
   (device, width) = each((Device.desktop, 1280), (Device.phone, 390), (Device.phone, 280))
-  tab = three_balls_on(device)
+  tab = three_balls_to(7, device: device)
   if device is :phone { tab.resize(width, 664) }
-  ball = each(kick, hat, snare)
+  ball = each(call_kick, call_hat, call_snare)
   tab.hover(ball)
   box = tab.bounding_box(ball)
   tab.press_in(ball, "enter")
@@ -95,20 +94,20 @@ test "all of any ball's entry is dead for half a second after it's back, and no 
 
   expect_no_move(tab, 2)
   wait(2ms)
-  press_at(tab, device, middle_of(tab, if ball == hat { snare } else { hat }))
+  press_at(tab, device, middle_of(tab, if ball == call_hat { call_snare } else { call_hat }))
   expect called(tab).size == 1
 }
 
 test "two balls that are back within half a second each leave a dead spot" {
   set_time_limit(120s)
-  tab = three_balls_on(:desktop)
+  tab = three_balls_to(7)
   tab.press("n")
   wait_for_beat(tab, 10)
   throw(tab, :bell, 6)
 
   // They're back on beats 12 and 13, and the bell is then where the hi-hat was.
-  spot = middle_of(tab, hat)
-  for ball in [hat, kick] {
+  spot = middle_of(tab, call_hat)
+  for ball in [call_hat, call_kick] {
     tab.press_in(ball, "enter")
     wait_for_return(tab)
   }
@@ -131,10 +130,10 @@ test "Space is dead for half a second just if the entry had the focus, and no ke
     (true, "escape", 0ms, "Snare joins in"),
     (false, "", 0ms, "Snare joins in"),
   )
-  tab = opening_on(:desktop, 6)
+  tab = opening_to(6)
   aim(tab, :snare, 4)
-  tab.click(kick)
-  if has_focus { tab.focus("Keep the kick at height 4") }
+  tab.click(call_kick)
+  if has_focus { tab.focus(keep_kick) }
   wait_for_return(tab)
   if key != "" { tab.press(key) }
   wait(time)

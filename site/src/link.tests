@@ -1,5 +1,5 @@
 import ./house { house_pattern }
-import ./long_show { long_show }
+import ./rehearsing { long_show }
 
 fn read_back(pattern: Pattern) -> Pattern? { decode(try encode(pattern)) }
 

@@ -1,5 +1,5 @@
 // Steps and questions that the page's tests share.
-import test_tabs { BrowserTab, css, open_tab, wait }
+import test_tabs { BrowserTab, css, open_blank_tab, wait }
 import ./kit { Drum }
 import ./pattern { Strike }
 import ./speaker { Speaker }
@@ -12,10 +12,30 @@ pub SilentSpeaker is Speaker {
   fn cancel(self) -> Bool { true }
 }
 
-// A click here would have its place noted, which would send every test to Chromium.
-pub fn start_show() -> BrowserTab {
-  tab = open_tab("/")
+// A desktop is pressed by a mouse. A phone is pressed by a finger, and has larger text and buttons.
+pub type Device = desktop | phone
+
+// The entries in the list, for the balls of the usual openings.
+pub const call_kick = "Call back the kick at height 4"
+pub const call_hat = "Call back the hi-hat at height 2"
+pub const call_snare = "Call back the snare at height 4"
+pub const keep_kick = "Keep the kick at height 4"
+
+pub fn open_page(device: Device) -> BrowserTab {
+  tab = open_blank_tab()
+  if device is :phone {
+    tab.add_touch_screen()
+    tab.resize(390, 664)
+  }
+
+  tab.visit("/")
   tab.set_frame_rate(12)
+  tab
+}
+
+// A click here would have its place noted, which would send every test to Chromium.
+pub fn start_show(device: Device = :desktop) -> BrowserTab {
+  tab = open_page(device)
   tab.press_in("Start the show", "enter")
   tab
 }
@@ -52,18 +72,35 @@ pub fn wait_for_beat(tab: BrowserTab, beat: Int) {
   panic("beat {beat} never came")
 }
 
-// The kick is caught on beats 5, 9, 13…, and the hi-hat on 6, 8, 10….
-pub fn throw_kick_and_hat(tab: BrowserTab) {
+// Throws a kick that's caught on beats 5, 9, 13…, and a hi-hat that's caught on 6, 8, 10….
+pub fn opening_to(beat: Int, device: Device = :desktop) -> BrowserTab {
+  tab = start_show(device: device)
   throw(tab, :kick, 4)
   wait_for_beat(tab, 4)
   throw(tab, :hat, 2)
-}
-
-pub fn opening_to(beat: Int) -> BrowserTab {
-  tab = start_show()
-  throw_kick_and_hat(tab)
   wait_for_beat(tab, beat)
   tab
+}
+
+// Hurries that opening into chorus 2, and adds a snare on beat 7. No ball is then waiting.
+pub fn three_balls_to(beat: Int, device: Device = :desktop) -> BrowserTab {
+  tab = opening_to(4, device: device)
+  tab.press("n")
+  wait_for_beat(tab, 7)
+  throw(tab, :snare, 4)
+  wait_for_beat(tab, beat)
+  tab
+}
+
+// Each strike's drum and beat, in a first chorus whose first strike is on beat 4. A beat of that
+// chorus lasts 400 ms.
+pub fn strikes_heard(except: Drum? = none) -> List<Text> {
+  first = Speaker.play.calls[0].args.at
+  Speaker.play.calls
+    .filter(call => call.args.strike.drum != except)
+    .map(
+      call => "{call.args.strike.drum.name} {(4.0 + (call.args.at - first) / 400.0).to_fixed(2)}"
+    )
 }
 
 pub fn listed(tab: BrowserTab) -> List<Text> { tab.texts(css(".roster li")) }

@@ -1,44 +1,7 @@
 // Steps for the tests that press a spot in the window, whatever is there by then.
-import test_tabs { BrowserTab, css, open_blank_tab }
+import test_tabs { BrowserTab, css }
 import ./layout { Point }
-import ./playing { drop_three, throw, throw_kick_and_hat, wait_for_beat }
-
-// A desktop is pressed by a mouse, and a phone by a finger.
-pub type Device = desktop | phone
-
-pub fn open_on(device: Device) -> BrowserTab {
-  tab = open_blank_tab()
-  if device is :phone {
-    tab.add_touch_screen()
-    tab.resize(390, 664)
-  }
-
-  tab.visit("/")
-  tab.set_frame_rate(12)
-  tab
-}
-
-pub fn start_on(device: Device) -> BrowserTab {
-  tab = open_on(device)
-  tab.press_in("Start the show", "enter")
-  tab
-}
-
-pub fn opening_on(device: Device, beat: Int) -> BrowserTab {
-  tab = start_on(device)
-  throw_kick_and_hat(tab)
-  wait_for_beat(tab, beat)
-  tab
-}
-
-// A kick, a hi-hat and a snare are in the air, and none is waiting.
-pub fn three_balls_on(device: Device) -> BrowserTab {
-  tab = opening_on(device, 4)
-  tab.press("n")
-  wait_for_beat(tab, 7)
-  throw(tab, :snare, 4)
-  tab
-}
+import ./playing { Device, drop_three, open_page, opening_to, start_show, throw, wait_for_beat }
 
 pub fn middle_of(tab: BrowserTab, target: Str) -> Point {
   box = tab.bounding_box(target)
@@ -88,15 +51,16 @@ pub table Opener | label: Str {
 
 // Gives a page that's ready for that press, and the spot to press.
 pub fn ready_for(opener: Opener, device: Device) -> (BrowserTab, Point) {
-  tab = if opener is :start { open_on(device) } else { start_on(device) }
+  tab = match opener {
+    :start => open_page(device)
+    :hurry => opening_to(8, device: device)
+    else => start_show(device: device)
+  }
+
   match opener {
-    :start => {}
+    :start | :hurry => {}
     :play_again => drop_three(tab)
     :got_it | :backdrop => tab.press_in("How to play", "enter")
-    :hurry => {
-      throw_kick_and_hat(tab)
-      wait_for_beat(tab, 8)
-    }
     :start_over | :carry_on => {
       throw(tab, :kick, 4)
       wait_for_beat(tab, 3)

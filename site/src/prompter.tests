@@ -1,3 +1,4 @@
+import ./rehearsing { play_to }
 import ./show { Aim }
 
 // Tries a throw at every height on every beat that's left of the chorus, without asking the lights.
@@ -29,7 +30,7 @@ test "the advice says that nothing fits just when no throw would join" (moves: L
 test "a ball is worth holding up to the last beat on which it fits" {
   var show = Show()
   _ = show.throw(Aim { drum: :hat, height: 2 })
-  for _ in 1..32 { show.tick() }
+  play_to(edit show, 32)
   expect advice(show, none).starts_with("Throw as a light reaches the ring.")
 
   // After this refusal, the ball isn't back in the hand until the next chorus.
@@ -40,9 +41,9 @@ test "a ball is worth holding up to the last beat on which it fits" {
 test "the advice allows for a ball that will be back in this chorus" {
   var show = Show()
   _ = show.throw(Aim { drum: :kick, height: 4 })
-  for _ in 1..4 { show.tick() }
+  play_to(edit show, 4)
   _ = show.throw(Aim { drum: :hat, height: 2 })
-  for _ in 4..30 { show.tick() }
+  play_to(edit show, 30)
 
   // The kick would be back on beat 33, and the hi-hat on 32.
   (ball, words) = each((0, "The next chorus brings"), (1, "Throw as a light reaches the ring."))
@@ -58,7 +59,7 @@ test "the finale isn't announced while a ball is on its way back" {
     (Aim { drum: :snare, height: 4 }, 126),
   ] {
     expect show.throw(aim) is :joined
-    for _ in show.beat..until { show.tick() }
+    play_to(edit show, until)
   }
 
   show.call(0)
@@ -73,7 +74,7 @@ test "the finale isn't announced while a ball is on its way back" {
 test "the finale is announced when nothing fits and no ball can be called" {
   var show = Show()
   _ = show.throw(Aim { drum: :hat, height: 2 })
-  for _ in 1..64 { show.tick() }
+  play_to(edit show, 64)
   expect show.throw(Aim { drum: :hat, height: 3 }) is :refused(_)
   expect advice(show, none) == "Two balls are waiting, and nothing fits. This is the finale!"
 }

@@ -2,15 +2,15 @@
 import test_tabs { BrowserTab, css, wait }
 import ./app
 import ./layout { Point, line_y, stage_height }
-import ./playing { SilentSpeaker, figures, listed, news, throw, wait_for_beat }
-import ./pressing { Device, Opener, lift, press_at, put_down, ready_for, start_on }
+import ./playing { Device, SilentSpeaker, figures, listed, news, start_show, throw, wait_for_beat }
+import ./pressing { Opener, lift, press_at, put_down, ready_for }
 import ./speaker { Speaker }
 
 with test_tabs, Speaker = SilentSpeaker {}
 
 // The second chorus is beats 5 to 36, with two balls waiting, and height 4 is lit on beat 35.
-fn hurried_opening_on(device: Device, beat: Int) -> BrowserTab {
-  tab = start_on(device)
+fn hurried_kick_to(beat: Int, device: Device) -> BrowserTab {
+  tab = start_show(device: device)
   throw(tab, :kick, 4)
   tab.press("n")
   wait_for_beat(tab, beat)
@@ -25,7 +25,7 @@ fn expect_show_saved(tab: BrowserTab) {
 
 test "a finger that lands just after Carry on throws when it's lifted" {
   set_time_limit(120s)
-  tab = hurried_opening_on(:phone, 32)
+  tab = hurried_kick_to(32, :phone)
   tab.tap("Pause")
   tab.tap("Carry on")
   wait(200ms)
@@ -37,7 +37,7 @@ test "a finger that lands just after Carry on throws when it's lifted" {
 
 test "a click just after P throws" {
   set_time_limit(120s)
-  tab = hurried_opening_on(:desktop, 34)
+  tab = hurried_kick_to(34, :desktop)
   wait(190ms)
   tab.press("p")
   tab.press("p")
@@ -49,7 +49,7 @@ test "a click just after P throws" {
 
 test "a throw joins at once after any press that can be doubled" {
   set_time_limit(5m)
-  device = each(Device.desktop, Device.phone)
+  device = each(Device.all)
   opener = each(Opener.all)
   (tab, first) = ready_for(opener, device)
   press_at(tab, device, first)

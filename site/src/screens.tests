@@ -1,8 +1,8 @@
 // The page in windows of other sizes.
-import test_tabs { BoundingBox, BrowserTab, css, open_blank_tab, wait }
+import test_tabs { BoundingBox, BrowserTab, css, wait }
 import ./app
 import ./playing {
-  SilentSpeaker, drop_three, follow_the_lights, news, start_show, throw, wait_for_beat,
+  Device, SilentSpeaker, drop_three, follow_the_lights, news, start_show, throw, wait_for_beat,
 }
 import ./speaker { Speaker }
 
@@ -21,16 +21,6 @@ const windows = [
   (768, 950),
   (360, 640),
 ]
-
-// A touch screen has larger text and buttons.
-fn start_show_on(has_touch_screen: Bool) -> BrowserTab {
-  tab = open_blank_tab()
-  if has_touch_screen { tab.add_touch_screen() }
-  tab.visit("/")
-  tab.set_frame_rate(12)
-  tab.click("Start the show")
-  tab
-}
 
 fn expect_inside(tab: BrowserTab, inner: Str, outer: Str) {
   frame = tab.bounding_box(css(outer))
@@ -69,7 +59,7 @@ test "in a small window, a mouse that's kept still throws at the same height aft
 
 test "the stage keeps still in every window, whatever is said under it" {
   set_time_limit(5m)
-  tab = start_show_on(each(false, true))
+  tab = start_show(device: each(Device.all))
   first = stages(tab)
 
   // These bring a throw that joins, a refusal, a wait, a chorus with no room, and the finale.
@@ -100,7 +90,7 @@ test "the chorus line's label stays clear of the gate's" {
 
 test "a phone on its side can play again" {
   set_time_limit(120s)
-  tab = start_show_on(true)
+  tab = start_show(device: :phone)
   tab.resize(640, 280)
   drop_three(tab)
   tab.tap("Play again")
@@ -109,7 +99,7 @@ test "a phone on its side can play again" {
 
 test "the figures are in view in every window" {
   set_time_limit(120s)
-  tab = start_show_on(true)
+  tab = start_show(device: :phone)
   for (width, height) in windows {
     tab.resize(width, height)
     figures = tab.bounding_box(css("aside dl"))
@@ -128,7 +118,7 @@ fn reach_in_every_window(tab: BrowserTab, buttons: [Str]) {
 
 test "every button can be reached in every window" {
   set_time_limit(5m)
-  tab = start_show_on(true)
+  tab = start_show(device: :phone)
   drop_three(tab)
   reach_in_every_window(tab, ["Play again", "Encore", "Copy link"])
   tab.click("Encore")
@@ -150,7 +140,7 @@ fn expect_in_window(tab: BrowserTab, target: Str, width: Int, height: Int) {
 
 test "a long list of balls can be reached in every window, with the stage in view" {
   set_time_limit(5m)
-  tab = start_show_on(true)
+  tab = start_show(device: :phone)
   follow_the_lights(tab, 8)
   throw_count = tab.count(css(".roster li"))
   expect throw_count >= 7
@@ -170,7 +160,7 @@ test "a long list of balls can be reached in every window, with the stage in vie
 // It also tries the longest words that a call brings, beside a refusal.
 test "a hint or a call moves neither the stage nor the list" {
   set_time_limit(5m)
-  tab = start_show_on(each(false, true))
+  tab = start_show(device: each(Device.all))
   first = stages(tab)
   throw(tab, :pan, 4)
   wait_for_beat(tab, 4)
@@ -194,7 +184,7 @@ test "a hint or a call moves neither the stage nor the list" {
 
 test "the offer to keep a ball fits its entry, and moves nothing in the list" {
   set_time_limit(5m)
-  tab = start_show_on(each(false, true))
+  tab = start_show(device: each(Device.all))
   throw(tab, :bell, 4)
   wait_for_beat(tab, 4)
   throw(tab, :hat, 2)

@@ -2,14 +2,14 @@
 import test_tabs { BrowserTab, css, wait }
 import ./app
 import ./layout { Point }
-import ./playing { SilentSpeaker, aim, called, figures, listed, news, throw, wait_for_beat }
-import ./pressing { middle_of, opening_on, start_on }
+import ./playing {
+  SilentSpeaker, aim, call_kick, called, figures, keep_kick, listed, news, opening_to, start_show,
+  throw, wait_for_beat,
+}
+import ./pressing { middle_of }
 import ./speaker { Speaker }
 
 with test_tabs, Speaker = SilentSpeaker {}
-
-const kick = "Call back the kick at height 4"
-const keep_kick = "Keep the kick at height 4"
 
 fn second_finger_down(tab: BrowserTab, button: Str) {
   box = tab.bounding_box(button)
@@ -29,8 +29,8 @@ fn is_muted(tab: BrowserTab) -> Bool { tab.attribute("Mute", "aria-pressed") == 
 
 test "a second finger keeps a ball" {
   set_time_limit(120s)
-  tab = opening_on(:phone, 5)
-  tab.tap(kick)
+  tab = opening_to(5, device: :phone)
+  tab.tap(call_kick)
   tab.finger_down(css("#stage"), 233.0, 232.0)
   wait_for_beat(tab, 7)
   second_finger_tap(tab, keep_kick)
@@ -40,7 +40,7 @@ test "a second finger keeps a ball" {
 
 test "a second finger mutes, and the first still throws" {
   set_time_limit(120s)
-  tab = start_on(:phone)
+  tab = start_show(device: :phone)
   throw(tab, :kick, 4)
   tab.finger_down(css("#stage"), 387.0, 320.0)
   wait_for_beat(tab, 3)
@@ -52,7 +52,7 @@ test "a second finger mutes, and the first still throws" {
 
 test "a second finger pauses, and the first then throws nothing" {
   set_time_limit(120s)
-  tab = start_on(:phone)
+  tab = start_show(device: :phone)
   throw(tab, :kick, 4)
   tab.finger_down(css("#stage"), 233.0, 276.0)
   wait_for_beat(tab, 5)
@@ -65,7 +65,7 @@ test "a second finger pauses, and the first then throws nothing" {
 test "each button of a show answers a tap alike, with or without a finger on the stage" {
   set_time_limit(5m)
   is_aiming = each(false, true)
-  tab = opening_on(:phone, 5)
+  tab = opening_to(5, device: :phone)
   aim(tab, :bell, 4)
   if is_aiming { tab.finger_down(css("#stage"), 541.0, 232.0) }
 
@@ -75,7 +75,7 @@ test "each button of a show answers a tap alike, with or without a finger on the
   }
 
   // A double tap on an entry is one press.
-  for entry in [kick, keep_kick] { second_finger_tap(tab, entry) }
+  for entry in [call_kick, keep_kick] { second_finger_tap(tab, entry) }
   expect called(tab) == ["Kick 4"]
   wait(400ms)
   second_finger_tap(tab, keep_kick)
@@ -88,8 +88,8 @@ test "each button of a show answers a tap alike, with or without a finger on the
   }
 
   // The throw leaves two balls in the air when the kick is back, and the try to keep it is late.
-  spot = middle_of(tab, kick)
-  second_finger_tap(tab, kick)
+  spot = middle_of(tab, call_kick)
+  second_finger_tap(tab, call_kick)
   wait_for_beat(tab, 11)
   tab.press("space")
   wait_for_beat(tab, 13)
@@ -124,7 +124,7 @@ test "each button of a show answers a tap alike, with or without a finger on the
 test "a tap acts once, whichever finger lands first and whichever is lifted first" {
   set_time_limit(120s)
   (lands_first, lifts_first) = (each(false, true), each(false, true))
-  tab = start_on(:phone)
+  tab = start_show(device: :phone)
   if lands_first { second_finger_down(tab, "Mute") }
   tab.finger_down(css("#stage"), 541.0, 144.0)
   if not lands_first { second_finger_down(tab, "Mute") }
@@ -138,18 +138,18 @@ test "a tap acts once, whichever finger lands first and whichever is lifted firs
 
 test "a second finger's swipe along the list calls nothing, even if it comes back" {
   set_time_limit(120s)
-  tab = opening_on(:phone, 5)
+  tab = opening_to(5, device: :phone)
   tab.finger_down(css("#stage"), 541.0, 144.0)
   (path, is_tap) = each(([40.0, 60.0], false), ([60.0, 20.0], false), ([26.0, 24.0], true))
-  tab.finger_down(kick, 20.0, 20.0, finger: 2)
-  for x in path { tab.finger_move(kick, x, 20.0, finger: 2) }
+  tab.finger_down(call_kick, 20.0, 20.0, finger: 2)
+  for x in path { tab.finger_move(call_kick, x, 20.0, finger: 2) }
   tab.finger_up(finger: 2)
   expect called(tab).size == if is_tap { 1 } else { 0 }
 }
 
 test "a finger that's held through a pause is never half of the double tap that ends it" {
   set_time_limit(120s)
-  tab = start_on(:phone)
+  tab = start_show(device: :phone)
   throw(tab, :kick, 4)
   wait_for_beat(tab, 4)
 
@@ -167,7 +167,7 @@ test "a finger that's held through a pause is never half of the double tap that 
 
 test "a second finger that stays too long for a double tap throws, as the newest finger does" {
   set_time_limit(120s)
-  tab = start_on(:phone)
+  tab = start_show(device: :phone)
   throw(tab, :kick, 4)
   wait_for_beat(tab, 4)
   tab.finger_down(css("#stage"), 541.0, 144.0)
@@ -182,7 +182,7 @@ test "a second finger that stays too long for a double tap throws, as the newest
 
 test "a brush against the stage during a pause doesn't take the first finger's throw" {
   set_time_limit(120s)
-  tab = start_on(:phone)
+  tab = start_show(device: :phone)
   throw(tab, :kick, 4)
   wait_for_beat(tab, 4)
   tab.finger_down(css("#stage"), 233.0, 320.0)
@@ -196,7 +196,7 @@ test "a brush against the stage during a pause doesn't take the first finger's t
 
 test "a first throw that's made behind the help leaves the show paused" {
   set_time_limit(120s)
-  tab = start_on(:phone)
+  tab = start_show(device: :phone)
   tab.finger_down(css("#stage"), 541.0, 144.0)
   second_finger_tap(tab, "How to play")
   tab.finger_up()
@@ -208,7 +208,7 @@ test "a first throw that's made behind the help leaves the show paused" {
 
 test "of two fingers on the stage, only the newer throws" {
   set_time_limit(120s)
-  tab = start_on(:phone)
+  tab = start_show(device: :phone)
   throw(tab, :kick, 4)
   wait_for_beat(tab, 2)
   tab.finger_down(css("#stage"), 541.0, 144.0)

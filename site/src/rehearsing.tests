@@ -1,6 +1,10 @@
-// The longest show that a search has found with no calls, played by the rules.
+// Shows that are played by the rules alone, with no page, for several files of tests.
 import ./kit { Drum }
 import ./show { Aim, Show, bar_beats }
+
+pub fn play_to(edit show: Show, beat: Int) {
+  for _ in show.beat..beat { show.tick() }
+}
 
 // Two balls are thrown in each chorus that has an even number of arms, all at height 8.
 const starts = [
@@ -10,6 +14,7 @@ const starts = [
   1557, 1573, 1630, 1646, 1688, 1704, 1750, 1766, 1787, 1803, 1824, 1840,
 ]
 
+// The longest show that a search has found with no calls.
 pub fn long_show() -> Show {
   var show = Show()
   for ball, start in starts {
