@@ -1,10 +1,11 @@
 import test_tabs { BrowserTab, becomes_true, css, open_tab, wait }
+import ./layout { Point, stage_height }
 import ./link
 import ./playing {
   SilentSpeaker, aim, dots, drop_three, figures, follow_the_lights, news, position, start_show,
   strikes_heard, throw, wait_for_beat,
 }
-import ./pressing { Opener, ready_for }
+import ./pressing { Opener, above, point_at_stage, ready_for, slide_on_stage, touch_stage }
 import ./rehearsing { long_show }
 
 with test_tabs, Speaker = SilentSpeaker {}
@@ -67,10 +68,10 @@ test "a refusal names the first clashing beat, and the refused ball makes no sou
 test "the mouse aims, a right click throws nothing, and a double click throws one ball" {
   tab = start_show()
   wait(1s)
-  tab.point_at(css("#stage"), 631.0, 188.0)
+  point_at_stage(tab, above(:hat, 5, :desktop))
   tab.right_click(css("#stage"))
   expect tab.texts(css(".aimed.drum")) == ["Hi-hat"] and tab.count(css(".juggled")) == 0
-  tab.point_at(css("#stage"), 631.0, 188.0)
+  point_at_stage(tab, above(:hat, 5, :desktop))
   tab.double_click(css("#stage"))
   expect news(tab) == "Hi-hat joins in, every 5 beats."
   expect tab.count(css(".juggled")) == 1 and figures(tab).has("Drops 0 of 3")
@@ -91,10 +92,10 @@ test "the second chorus brings a third arm, a ball and a quicker tempo" {
 test "a finger throws where it's lifted, and not if the touch is interrupted" {
   tab = start_show()
   wait(1s)
-  tab.finger_down(css("#stage"), 105.0, 232.0)
+  touch_stage(tab, above(:kick, 4, :desktop))
   tab.cancel_touch()
-  tab.finger_down(css("#stage"), 105.0, 232.0)
-  tab.finger_move(css("#stage"), 368.0, 100.0)
+  touch_stage(tab, above(:kick, 4, :desktop))
+  slide_on_stage(tab, above(:snare, 7, :desktop))
   expect tab.count(css(".juggled")) == 0
   tab.finger_up()
   expect news(tab) == "Snare joins in, every 7 beats."
@@ -102,8 +103,9 @@ test "a finger throws where it's lifted, and not if the touch is interrupted" {
 
 test "a finger throws even when it's lifted off the stage's edge" {
   tab = start_show()
-  tab.finger_down(css("#stage"), 105.0, 232.0)
-  tab.finger_move(css("#stage"), 105.0, 790.0)
+  spot = above(:kick, 4, :desktop)
+  touch_stage(tab, spot)
+  slide_on_stage(tab, Point { ..spot, y: stage_height + 30.0 })
   tab.finger_up()
   expect news(tab) == "Kick joins in, every 2 beats."
 }
@@ -348,7 +350,7 @@ test "after any double click that uncovers the stage, it takes another click to 
   balls = if opener is :carry_on { 1 } else { 0 }
   expect tab.count(css(".juggled")) == balls and figures(tab).has("Drops 0 of 3")
   wait(400ms)
-  tab.point_at(css("#stage"), 105.0, 232.0)
+  point_at_stage(tab, above(:kick, 4, :desktop))
   tab.pointer_down()
   expect tab.count(css(".juggled")) == balls + 1
 }
@@ -405,7 +407,7 @@ test "no click or key of the game changes a pattern that's being listened to" {
   set_time_limit(120s)
   tab = open_tab("/?pattern=kick.4.2.1_hat.2.2.4")
   tab.click("Listen to this pattern")
-  tab.point_at(css("#stage"), 368.0, 232.0)
+  point_at_stage(tab, above(:snare, 4, :desktop))
   tab.pointer_down()
   tab.pointer_up()
   for key in ["n", "b", "k", "p"] { tab.press(key) }
@@ -458,7 +460,7 @@ test "on a phone, the stage and its advice fit the screen, and a finger hits its
   tab = start_show()
   tab.resize(390, 760)
   wait(1s)
-  tab.finger_down(css("#stage"), 541.0, 144.0)
+  touch_stage(tab, above(:bell, 6, :phone))
   tab.finger_up()
   expect news(tab) == "Bell joins in, every 6 beats."
   advice = tab.bounding_box(css(".advice"))

@@ -6,7 +6,9 @@ import ./playing {
   Device, SilentSpeaker, figures, listed, marked, news, opening_to, start_show, three_balls_to,
   throw, wait_for_beat,
 }
-import ./pressing { Opener, lift, middle_of, press_at, put_down, ready_for }
+import ./pressing {
+  Opener, above, lift, middle_of, point_at_stage, press_at, put_down, ready_for, touch_stage,
+}
 import ./speaker { Speaker }
 
 with test_tabs, Speaker = SilentSpeaker {}
@@ -98,7 +100,7 @@ test "a double press on Call it back calls one ball, though that's back between 
   spot = middle_of(tab, "Call it back")
 
   // On a phone it's a second finger that taps, while the first stays on the stage.
-  if device is :phone { tab.finger_down(css("#stage"), 541.0, 144.0, finger: 2) }
+  if device is :phone { touch_stage(tab, above(:bell, 6, :phone), finger: 2) }
   wait_for_beat(tab, 15)
   wait(200ms)
   press_at(tab, device, spot)
@@ -118,7 +120,7 @@ test "a double click on Mute is two presses, and doesn't hold up a throw" {
   tab.double_click("Mute")
   expect tab.attribute("Mute", "aria-pressed") == "false"
   wait_for_beat(tab, 4)
-  tab.point_at(css("#stage"), 631.0, 320.0)
+  point_at_stage(tab, above(:hat, 2, :desktop))
   tab.pointer_down()
   expect news(tab) == "Hi-hat joins in, every 2 beats."
 }

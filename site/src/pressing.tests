@@ -1,8 +1,34 @@
-// Steps for the tests that press a spot in the window, whatever is there by then.
+// Steps for the tests that press a spot, on the stage or in the window.
 import test_tabs { BrowserTab, css }
+import ./kit { Drum }
 import ./layout { Point }
 import ./playing { Device, drop_three, open_page, opening_to, start_show, throw, wait_for_beat }
 
+// A spot in the stage's picture, which is narrower on a phone. These figures don't come from
+// layout.stet, so that a slip there can't move the tests' aim with it.
+pub fn above(drum: Drum, height: Int, device: Device) -> Point {
+  columns = match device {
+    :desktop => [105.0, 237.0, 368.0, 500.0, 631.0, 763.0, 894.0]
+    :phone => [79.0, 156.0, 233.0, 310.0, 387.0, 464.0, 541.0]
+  }
+
+  Point { x: columns[Int(drum)], y: 320.0 - 44.0 * F64(height - 2) }
+}
+
+// This aims at height 2, and is clear of any card.
+pub fn on_drum(drum: Drum, device: Device) -> Point { Point { ..above(drum, 2, device), y: 600.0 } }
+
+pub fn point_at_stage(tab: BrowserTab, spot: Point) { tab.point_at(css("#stage"), spot.x, spot.y) }
+
+pub fn touch_stage(tab: BrowserTab, spot: Point, finger: Int = 1) {
+  tab.finger_down(css("#stage"), spot.x, spot.y, finger: finger)
+}
+
+pub fn slide_on_stage(tab: BrowserTab, spot: Point) {
+  tab.finger_move(css("#stage"), spot.x, spot.y)
+}
+
+// The steps from here on press a spot in the window, whatever is there by then.
 pub fn middle_of(tab: BrowserTab, target: Str) -> Point {
   box = tab.bounding_box(target)
   Point { x: box.x + box.width / 2.0, y: box.y + box.height / 2.0 }

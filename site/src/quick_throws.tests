@@ -1,9 +1,11 @@
 // Throws that come just after a pause, or just after a press that could have been doubled.
 import test_tabs { BrowserTab, css, wait }
 import ./app
-import ./layout { Point, line_y, stage_height }
+import ./layout { Point }
 import ./playing { Device, SilentSpeaker, figures, listed, news, start_show, throw, wait_for_beat }
-import ./pressing { Opener, lift, press_at, put_down, ready_for }
+import ./pressing {
+  Opener, above, lift, on_drum, point_at_stage, press_at, put_down, ready_for, touch_stage,
+}
 import ./speaker { Speaker }
 
 with test_tabs, Speaker = SilentSpeaker {}
@@ -29,7 +31,7 @@ test "a finger that lands just after Carry on throws when it's lifted" {
   tab.tap("Pause")
   tab.tap("Carry on")
   wait(200ms)
-  tab.finger_down(css("#stage"), 233.0, 232.0)
+  touch_stage(tab, above(:snare, 4, :phone))
   wait_for_beat(tab, 35)
   tab.finger_up()
   expect_show_saved(tab)
@@ -42,7 +44,7 @@ test "a click just after P throws" {
   tab.press("p")
   tab.press("p")
   wait(250ms)
-  tab.point_at(css("#stage"), 368.0, 232.0)
+  point_at_stage(tab, above(:snare, 4, :desktop))
   tab.pointer_down()
   expect_show_saved(tab)
 }
@@ -57,14 +59,16 @@ test "a throw joins at once after any press that can be doubled" {
   // Hurrying brings no ball until the next chorus, where height 4 is first lit on beat 11.
   if opener is :hurry { wait_for_beat(tab, 11) }
 
-  // This is above the bell, far from every button.
-  stage = tab.bounding_box(css("#stage"))
-  spot = Point {
-    x: stage.x + stage.width * 0.9,
-    y: stage.y + stage.height * line_y(4) / stage_height,
+  // This is far from every button.
+  spot = above(:bell, 4, device)
+  if device is :desktop {
+    point_at_stage(tab, spot)
+    tab.pointer_down()
+  } else {
+    touch_stage(tab, spot)
   }
 
-  press_at(tab, device, spot)
+  lift(tab, device)
   expect news(tab) == "Bell joins in, every 4 beats."
 }
 
@@ -104,7 +108,7 @@ test "a press that just misses being half of a double throws" {
 test "a finger that landed during a pause aims as the show goes on, and throws when it's lifted" {
   set_time_limit(120s)
   (tab, _) = ready_for(:carry_on, :phone)
-  tab.finger_down(css("#stage"), 541.0, 600.0)
+  touch_stage(tab, on_drum(:bell, :phone))
   expect tab.texts(css(".aimed.drum")) == ["Kick"]
   tab.press("p")
   expect tab.texts(css(".aimed.drum")) == ["Bell"]

@@ -4,6 +4,7 @@ import ./app
 import ./playing {
   Device, SilentSpeaker, drop_three, follow_the_lights, news, start_show, throw, wait_for_beat,
 }
+import ./pressing { above, point_at_stage }
 import ./speaker { Speaker }
 
 with test_tabs, Speaker = SilentSpeaker {}
@@ -47,7 +48,7 @@ test "in a small window, a mouse that's kept still throws at the same height aft
   tab = start_show()
   tab.resize(800, 600)
   wait(1s)
-  tab.point_at(css("#stage"), 105.0, 232.0)
+  point_at_stage(tab, above(:kick, 4, :desktop))
   for beat in [1, 9, 11] {
     wait_for_beat(tab, beat)
     tab.pointer_down()

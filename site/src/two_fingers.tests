@@ -6,7 +6,7 @@ import ./playing {
   SilentSpeaker, aim, call_kick, called, figures, keep_kick, listed, news, opening_to, start_show,
   throw, wait_for_beat,
 }
-import ./pressing { middle_of }
+import ./pressing { above, middle_of, on_drum, touch_stage }
 import ./speaker { Speaker }
 
 with test_tabs, Speaker = SilentSpeaker {}
@@ -31,7 +31,7 @@ test "a second finger keeps a ball" {
   set_time_limit(120s)
   tab = opening_to(5, device: :phone)
   tab.tap(call_kick)
-  tab.finger_down(css("#stage"), 233.0, 232.0)
+  touch_stage(tab, above(:snare, 4, :phone))
   wait_for_beat(tab, 7)
   second_finger_tap(tab, keep_kick)
   wait_for_beat(tab, 13)
@@ -42,7 +42,7 @@ test "a second finger mutes, and the first still throws" {
   set_time_limit(120s)
   tab = start_show(device: :phone)
   throw(tab, :kick, 4)
-  tab.finger_down(css("#stage"), 387.0, 320.0)
+  touch_stage(tab, above(:hat, 2, :phone))
   wait_for_beat(tab, 3)
   second_finger_tap(tab, "Mute")
   wait_for_beat(tab, 4)
@@ -54,7 +54,7 @@ test "a second finger pauses, and the first then throws nothing" {
   set_time_limit(120s)
   tab = start_show(device: :phone)
   throw(tab, :kick, 4)
-  tab.finger_down(css("#stage"), 233.0, 276.0)
+  touch_stage(tab, above(:snare, 3, :phone))
   wait_for_beat(tab, 5)
   second_finger_tap(tab, "Pause")
   tab.finger_up()
@@ -67,7 +67,7 @@ test "each button of a show answers a tap alike, with or without a finger on the
   is_aiming = each(false, true)
   tab = opening_to(5, device: :phone)
   aim(tab, :bell, 4)
-  if is_aiming { tab.finger_down(css("#stage"), 541.0, 232.0) }
+  if is_aiming { touch_stage(tab, above(:bell, 4, :phone)) }
 
   for is_on in [true, false] {
     second_finger_tap(tab, "Mute")
@@ -126,7 +126,7 @@ test "a tap acts once, whichever finger lands first and whichever is lifted firs
   (lands_first, lifts_first) = (each(false, true), each(false, true))
   tab = start_show(device: :phone)
   if lands_first { second_finger_down(tab, "Mute") }
-  tab.finger_down(css("#stage"), 541.0, 144.0)
+  touch_stage(tab, above(:bell, 6, :phone))
   if not lands_first { second_finger_down(tab, "Mute") }
   for finger in if lifts_first { [2, 1] } else { [1, 2] } { tab.finger_up(finger: finger) }
   expect is_muted(tab) and listed(tab) == ["Bell 6"]
@@ -139,7 +139,7 @@ test "a tap acts once, whichever finger lands first and whichever is lifted firs
 test "a second finger's swipe along the list calls nothing, even if it comes back" {
   set_time_limit(120s)
   tab = opening_to(5, device: :phone)
-  tab.finger_down(css("#stage"), 541.0, 144.0)
+  touch_stage(tab, above(:bell, 6, :phone))
   (path, is_tap) = each(([40.0, 60.0], false), ([60.0, 20.0], false), ([26.0, 24.0], true))
   tab.finger_down(call_kick, 20.0, 20.0, finger: 2)
   for x in path { tab.finger_move(call_kick, x, 20.0, finger: 2) }
@@ -153,8 +153,8 @@ test "a finger that's held through a pause is never half of the double tap that 
   throw(tab, :kick, 4)
   wait_for_beat(tab, 4)
 
-  // This is above the snare at height 2, where "Carry on" will be.
-  tab.finger_down(css("#stage"), 233.0, 320.0)
+  // This is where "Carry on" will be.
+  touch_stage(tab, above(:snare, 2, :phone))
   second_finger_tap(tab, "Pause")
   spot = middle_of(tab, "Carry on")
   second_finger_tap(tab, "Carry on")
@@ -170,7 +170,7 @@ test "a second finger that stays too long for a double tap throws, as the newest
   tab = start_show(device: :phone)
   throw(tab, :kick, 4)
   wait_for_beat(tab, 4)
-  tab.finger_down(css("#stage"), 541.0, 144.0)
+  touch_stage(tab, above(:bell, 6, :phone))
   second_finger_tap(tab, "Pause")
   spot = middle_of(tab, "Carry on")
   second_finger_tap(tab, "Carry on")
@@ -185,9 +185,9 @@ test "a brush against the stage during a pause doesn't take the first finger's t
   tab = start_show(device: :phone)
   throw(tab, :kick, 4)
   wait_for_beat(tab, 4)
-  tab.finger_down(css("#stage"), 233.0, 320.0)
+  touch_stage(tab, above(:snare, 2, :phone))
   second_finger_tap(tab, "Pause")
-  tab.finger_down(css("#stage"), 541.0, 600.0, finger: 2)
+  touch_stage(tab, on_drum(:bell, :phone), finger: 2)
   tab.finger_up(finger: 2)
   second_finger_tap(tab, "Carry on")
   tab.finger_up()
@@ -197,7 +197,7 @@ test "a brush against the stage during a pause doesn't take the first finger's t
 test "a first throw that's made behind the help leaves the show paused" {
   set_time_limit(120s)
   tab = start_show(device: :phone)
-  tab.finger_down(css("#stage"), 541.0, 144.0)
+  touch_stage(tab, above(:bell, 6, :phone))
   second_finger_tap(tab, "How to play")
   tab.finger_up()
   wait(2s)
@@ -211,8 +211,8 @@ test "of two fingers on the stage, only the newer throws" {
   tab = start_show(device: :phone)
   throw(tab, :kick, 4)
   wait_for_beat(tab, 2)
-  tab.finger_down(css("#stage"), 541.0, 144.0)
-  tab.finger_down(css("#stage"), 387.0, 320.0, finger: 2)
+  touch_stage(tab, above(:bell, 6, :phone))
+  touch_stage(tab, above(:hat, 2, :phone), finger: 2)
   wait_for_beat(tab, 3)
   tab.finger_up()
   expect listed(tab) == ["Kick 4"]
