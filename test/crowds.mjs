@@ -1,20 +1,9 @@
 #!/usr/bin/env node
 // Listens to crowded patterns in the built page. `stet test --scripts` runs this.
 import assert from "node:assert/strict";
-import { after, test } from "node:test";
-import { openStudio } from "./studio/chromium.mjs";
+import { test } from "node:test";
 import { peak } from "./studio/ear.mjs";
-
-// A page that hangs would keep this waiting forever. Chromium ends when this does.
-setTimeout(() => {
-  console.error("The recordings took over five minutes.");
-  process.exit(1);
-}, 300_000).unref();
-
-const studio = await openStudio(process.env.SITE);
-after(() => studio.close());
-
-const listen = [{ at: 0, click: "Listen to this pattern" }];
+import { listen, studio } from "./studio/session.mjs";
 
 // Every ball of this pattern lands on the same beats. They take the drums in turn.
 function crowd(drums, size) {

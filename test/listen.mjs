@@ -1,20 +1,9 @@
 #!/usr/bin/env node
 // Listens to the built page. `stet test --scripts` runs this.
 import assert from "node:assert/strict";
-import { after, test } from "node:test";
-import { openStudio } from "./studio/chromium.mjs";
+import { test } from "node:test";
 import { between, onsets, peak, pitch } from "./studio/ear.mjs";
-
-// A page that hangs would keep this waiting forever. Chromium ends when this does.
-setTimeout(() => {
-  console.error("The recordings took over five minutes.");
-  process.exit(1);
-}, 300_000).unref();
-
-const studio = await openStudio(process.env.SITE);
-after(() => studio.close());
-
-const listen = [{ at: 0, click: "Listen to this pattern" }];
+import { listen, studio } from "./studio/session.mjs";
 
 // This throws a kick at height 4, which is struck after 1200 ms, and then every 1600.
 const throwKick = [{ at: 0, click: "Start the show" }, { at: 0, press: " " }];
