@@ -1,10 +1,10 @@
-// Double clicks and taps whose first half changes what the second would do.
+// Double clicks and taps: on an opener, on a button that calls or keeps a ball, and elsewhere.
 import test_tabs { BrowserTab, css, wait }
 import ./app
 import ./layout { Point }
 import ./playing {
-  Device, SilentSpeaker, figures, listed, marked, news, opening_to, start_show, three_balls_to,
-  throw, wait_for_beat,
+  Device, SilentSpeaker, call_hat, call_kick, called, figures, is_offered, keep_kick, listed,
+  marked, news, opening_to, start_show, three_balls_to, throw, wait_for_beat,
 }
 import ./pressing {
   Opener, above, lift, middle_of, point_at_stage, press_at, put_down, ready_for, touch_stage,
@@ -86,6 +86,74 @@ test "a second click counts from when the first was let go to when it goes down"
   expect figures(tab).has("Chorus 2")
 }
 
+test "a double click on a card's button doesn't throw a ball" {
+  tab = start_show()
+  tab.press("space")
+  tab.click("Pause")
+  tab.double_click("Start over")
+  expect tab.count(css(".juggled")) == 0 and tab.count(css(".waiting")) == 2
+}
+
+test "after any double click that uncovers the stage, it takes another click to throw" {
+  set_time_limit(120s)
+  opener = each(Opener.all.filter(opener => opener is not :hurry))
+  (tab, _) = ready_for(opener, :desktop)
+
+  // These put the second click on the stage, where a card's button already is.
+  if opener is :start { tab.resize(390, 760) }
+  if opener is :backdrop { tab.point_at(css("dialog"), -100.0, 100.0) }
+  tab.double_click(if opener is :backdrop { css("dialog") } else { opener.label })
+  balls = if opener is :carry_on { 1 } else { 0 }
+  expect tab.count(css(".juggled")) == balls and figures(tab).has("Drops 0 of 3")
+  point_at_stage(tab, above(:kick, 4, :desktop))
+  tab.pointer_down()
+  expect tab.count(css(".juggled")) == balls + 1
+}
+
+test "a double click on a ball's entry just calls it" {
+  tab = opening_to(6)
+  tab.double_click(call_kick)
+  wait_for_beat(tab, 7)
+  expect is_offered(tab, keep_kick)
+}
+
+test "a double tap just calls a ball, and a later one just keeps it" {
+  set_time_limit(120s)
+  tab = opening_to(5)
+  gap = each(0ms, 300ms)
+  tab.tap(call_kick)
+  wait(gap)
+  tab.tap(keep_kick)
+  expect called(tab) == ["Kick 4"]
+  wait(400ms)
+  tab.tap(keep_kick)
+  wait(gap)
+  tab.tap(call_kick)
+  expect called(tab).is_empty()
+
+  // A key isn't part of a double tap, and nor is a tap on another ball.
+  tab.press_in(call_kick, "enter")
+  expect called(tab) == ["Kick 4"]
+  tab.press("k")
+  tab.tap(call_hat)
+  expect called(tab) == ["Hi-hat 2"]
+
+  // Once K has kept a ball, the next tap calls it, however soon it comes.
+  tab.press("k")
+  tab.tap(call_hat)
+  expect called(tab) == ["Hi-hat 2"]
+}
+
+test "a double tap doesn't call the ball that moves under the finger" {
+  set_time_limit(120s)
+  tab = three_balls_to(8)
+  wait(200ms)
+  tab.tap(call_kick)
+  wait_for_beat(tab, 9)
+  tab.tap(call_hat)
+  expect listed(tab) == ["Hi-hat 2", "Snare 4"] and is_offered(tab, call_hat)
+}
+
 test "a double press on Call it back calls one ball, though that's back between its halves" {
   set_time_limit(120s)
   device = each(Device.all)
@@ -110,6 +178,14 @@ test "a double press on Call it back calls one ball, though that's back between 
   wait_for_beat(tab, 21)
   expect figures(tab).has("Chorus 4") and figures(tab).has("Applause 24")
   expect listed(tab) == ["Kick 4", "Snare 4"] and tab.count(css(".waiting")) == 3
+}
+
+test "a double click on the stage throws one ball" {
+  tab = start_show()
+  point_at_stage(tab, above(:hat, 5, :desktop))
+  tab.double_click(css("#stage"))
+  expect news(tab) == "Hi-hat joins in, every 5 beats."
+  expect tab.count(css(".juggled")) == 1 and figures(tab).has("Drops 0 of 3")
 }
 
 test "a double click on Mute is two presses, and doesn't hold up a throw" {

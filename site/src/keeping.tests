@@ -3,7 +3,7 @@ import test_tabs { BrowserTab, css, wait }
 import ./app
 import ./playing {
   SilentSpeaker, advice, aim, call_hat, call_kick, called, dots, figures, is_offered, keep_kick,
-  listed, marked, news, opening_to, start_show, strikes_heard, three_balls_to, throw, wait_for_beat,
+  listed, marked, news, opening_to, start_show, strikes_heard, throw, wait_for_beat,
 }
 import ./speaker { Speaker }
 
@@ -41,9 +41,9 @@ fn expect_no_keeping(tab: BrowserTab) {
   expect called(tab) == ["Kick 4"]
 }
 
-test "a double click just calls a ball, which can't be kept during a pause or once it's back" {
+test "a ball can't be kept during a pause or once it's back" {
   tab = opening_to(6)
-  tab.double_click(call_kick)
+  tab.click(call_kick)
   wait_for_beat(tab, 7)
   expect is_offered(tab, keep_kick)
   tab.press("p")
@@ -55,43 +55,6 @@ test "a double click just calls a ball, which can't be kept during a pause or on
   expect tab.count(css(".waiting")) == 1 and listed(tab) == ["Hi-hat 2"]
   wait_for_beat(tab, 13)
   expect figures(tab).has("Applause 10")
-}
-
-test "a double tap just calls a ball, and a later one just keeps it" {
-  set_time_limit(120s)
-  tab = opening_to(5)
-  gap = each(0ms, 300ms)
-  tab.tap(call_kick)
-  wait(gap)
-  tab.tap(keep_kick)
-  expect called(tab) == ["Kick 4"]
-  wait(400ms)
-  tab.tap(keep_kick)
-  wait(gap)
-  tab.tap(call_kick)
-  expect called(tab).is_empty()
-
-  // A key isn't part of a double tap, and nor is a tap on another ball.
-  tab.press_in(call_kick, "enter")
-  expect called(tab) == ["Kick 4"]
-  tab.press("k")
-  tab.tap(call_hat)
-  expect called(tab) == ["Hi-hat 2"]
-
-  // Once K has kept a ball, the next tap calls it, however soon it comes.
-  tab.press("k")
-  tab.tap(call_hat)
-  expect called(tab) == ["Hi-hat 2"]
-}
-
-test "a double tap doesn't call the ball that moves under the finger" {
-  set_time_limit(120s)
-  tab = three_balls_to(8)
-  wait(200ms)
-  tab.tap(call_kick)
-  wait_for_beat(tab, 9)
-  tab.tap(call_hat)
-  expect listed(tab) == ["Hi-hat 2", "Snare 4"] and is_offered(tab, call_hat)
 }
 
 test "keeping is no longer offered once a throw has taken the ball's room" {

@@ -47,7 +47,6 @@ test "in a small window, a mouse that's kept still throws at the same height aft
   set_time_limit(120s)
   tab = start_show()
   tab.resize(800, 600)
-  wait(1s)
   point_at_stage(tab, above(:kick, 4, :desktop))
   for beat in [1, 9, 11] {
     wait_for_beat(tab, beat)
