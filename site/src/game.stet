@@ -5,11 +5,11 @@ import ./bill { Bill, opening_bill }
 import ./hint { best_call }
 import ./layout { Layout }
 import ./pattern { Refusal }
-import ./scene { Scene, whole }
+import ./scene { Scene, whole, with_landed }
 import ./show { Aim, Show, bar_beats }
 import ./sound_track
 import ./speaker { Speaker }
-import ./throws { Throw }
+import ./throws { BallId, Throw }
 import ./timing { beat_ms, beats_in_frame }
 
 // A ball that the player let go at the time `at`, and what became of it.
@@ -31,9 +31,8 @@ pub var attempt: Attempt? = none
 pub var landed: Throw? = none
 pub var landing_frame: F64? = none
 
-// The ball that the pointer or the keyboard is on, in the list. It's known by the beat of its
-// throw, which a call doesn't change.
-var singled_start: Int? = none
+// The ball that the pointer or the keyboard is on, in the list.
+var singled_id: BallId? = none
 
 pub var is_paused = false
 pub var is_muted = false
@@ -47,6 +46,7 @@ pub var now = F64(@lobby.pattern.last_start())
 var grown_arms = F64(@lobby.pattern.hands_needed())
 
 pub live pattern = if @is_in_lobby { @lobby.pattern } else { @performance.pattern }
+pub live seen_throws = with_landed(@pattern, @landed)
 pub live arms = if @is_in_lobby { @lobby.pattern.hands_needed() } else { @performance.arms }
 pub live is_playing = not @is_in_lobby and @performance.ending is none
 pub live takes_throws = @is_playing and not @is_paused
@@ -70,15 +70,12 @@ pub live can_hurry = @takes_throws
   and @performance.returning() is none
   and @performance.next_chorus_on - @performance.beat > bar_beats
 
-pub live singled: Throw? = if @is_playing and @singled_start is some(start) {
-  @pattern.throws.first_where(throw => throw.start == start)
-} else {
-  none
-}
+live is_singled_in_air = @singled_id is some(id) and @performance.place_of(id) is not none
+pub live singled: BallId? = if @is_playing and @is_singled_in_air { @singled_id } else { none }
 
 // The ball that the hint advises calling.
-pub live marked: Throw? = if @can_call and best_call(@performance) is some(ball) {
-  @performance.pattern.throws[ball]
+pub live marked: BallId? = if @can_call and best_call(@performance) is some(ball) {
+  @performance.pattern.throws[ball].id()
 } else {
   none
 }
@@ -91,6 +88,7 @@ pub fn scene_in(layout: Layout) -> Scene {
     now: @now,
     spilled_at: @spilled_at,
     landed: @landed,
+    seen_throws: @seen_throws,
   }
 }
 
@@ -160,7 +158,7 @@ pub fn start() {
   @attempt = none
   @landed = none
   @landing_frame = none
-  @singled_start = none
+  @singled_id = none
   @now = F64(@performance.beat)
   @grown_arms = F64(@performance.arms)
   sound_track.rewind()
@@ -188,10 +186,10 @@ pub fn resume() {
 
 pub fn take_aim(aim: Aim) { @aim = aim }
 
-pub fn single_out(throw: Throw) { @singled_start = throw.start }
+pub fn single_out(id: BallId) { @singled_id = id }
 
-pub fn stop_singling_out(throw: Throw) {
-  if @singled_start == throw.start { @singled_start = none }
+pub fn stop_singling_out(id: BallId) {
+  if @singled_id == id { @singled_id = none }
 }
 
 pub fn hurry() {
@@ -200,16 +198,15 @@ pub fn hurry() {
   Window.focus("stage")
 }
 
-// A ball is named by its throw, since its place in the pattern may have changed since it was drawn.
-pub fn call(throw: Throw) {
+pub fn call(id: BallId) {
   if not @can_call { return }
-  ball = @performance.pattern.throws.find(throw) else return
+  ball = @performance.place_of(id) else return
   @performance.call(ball)
   Window.focus("stage")
 }
 
 pub fn call_marked() {
-  if @marked is some(throw) { call(throw) }
+  if @marked is some(id) { call(id) }
 }
 
 pub fn keep() {

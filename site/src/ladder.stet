@@ -15,12 +15,6 @@ live time = min(game.now, game.spilled_at?.ceil() else game.now)
 live first_beat = whole(@time)
 live beats = List.filled_by(rungs + 1, rung => @first_beat + rung)
 
-live throws = if game.landed is some(throw) {
-  game.pattern.throws + [throw]
-} else {
-  game.pattern.throws
-}
-
 live column_width = (width - left) / F64(game.arms)
 live radius = min(@column_width * 0.42, 6.0)
 
@@ -39,8 +33,8 @@ pub view Ladder() {
       <rect class="now" y={top - 8.0} width={width} height="16" rx="8"/>
       <g transform="translate(0 {top - (@time - F64(@first_beat)) * rung_gap})">
         <Rungs/>
-        for ball, throw in @throws key ball { <Route throw={throw}/> }
-        for ball, throw in @throws key ball {
+        for ball, throw in game.seen_throws key ball { <Route throw={throw}/> }
+        for ball, throw in game.seen_throws key ball {
           <g class="caught"><Catches throw={throw}/></g>
         }
         <Proposal/>
@@ -86,7 +80,8 @@ view Catches(throw: Throw) {
 
 // A clash leaves the chart once it has passed, or once a call has taken the other catch away.
 fn is_ahead(refusal: Refusal) -> Bool {
-  refusal.beat >= @first_beat and @throws.any(throw => throw.catcher(refusal.beat) == refusal.hand)
+  refusal.beat >= @first_beat
+    and game.seen_throws.any(throw => throw.catcher(refusal.beat) == refusal.hand)
 }
 
 // Rings show the catches of a ball that isn't in the pattern: the first of a show while it's being

@@ -3,18 +3,19 @@ import ./kit { Drum }
 import ./pulse { Beat }
 import ./throws { Throw, clash_at, highest, is_called_on, lowest, never_clash }
 
-// A ball is known by its place in `throws`.
+// In the rules, a `ball` is a place in `throws`. See `BallId` for how the page knows one.
 pub type Pattern { pub readonly throws: List<Throw> }
   // A hand catches at most one ball on any beat, however long the pattern runs.
   claim every later in 0..@throws.size {
     every earlier in 0..later { never_clash(@throws[later], @throws[earlier]) }
   }
 
-// Why a throw can't join: on `beat`, `hand` would have to catch both it and `ball`. The drum is
-// that ball's, and stays right after the ball has left its place.
+// Why a throw can't join: on `beat`, `hand` would have to catch both it and a ball on `drum`. Only
+// claims and tests read `ball`, to check the refusal against that very ball.
 pub data Refusal { beat: Int, hand: Int, ball: Int, drum: Drum }
 
-// A ball on a drum, about to bounce on to `hand`.
+// A ball on a drum, about to bounce on to `hand`. Only claims and tests read `ball`, to check that
+// each ball sounds once.
 pub data Strike { ball: Int, drum: Drum, hand: Int }
 
 pub fn Pattern.new() -> Pattern { Pattern { throws: [] } }

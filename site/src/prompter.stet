@@ -3,7 +3,7 @@ import ./doubles { OpenerButton }
 import ./game { Attempt }
 import ./keys
 import ./show { Show, curtain_waiting }
-import ./throws { Throw }
+import ./throws { BallId }
 import ./words { capitalized, name_of, spelled }
 
 pub view Prompter() {
@@ -66,7 +66,7 @@ fn news(attempt: Attempt, show: Show) -> Text {
   "{throw.drum.label} joins in, every {throw.height} beats."
 }
 
-fn advice(show: Show, marked: Throw?) -> Text {
+fn advice(show: Show, marked: BallId?) -> Text {
   if show.ending is not none { return "The show is over." }
   if not show.is_under_way() { return "The higher you throw, the more beats it takes." }
   match (show.waiting_at_chorus_end(), show.is_stuck()) {
@@ -82,8 +82,10 @@ fn advice(show: Show, marked: Throw?) -> Text {
   }
 }
 
-fn last_resort(show: Show, marked: Throw?) -> Text {
-  if marked is some(throw) { return "Call back {name_of(throw)}." }
+fn last_resort(show: Show, marked: BallId?) -> Text {
+  if marked is some(id) and show.place_of(id) is some(ball) {
+    return "Call back {name_of(show.pattern.throws[ball])}."
+  }
 
   // A pause hides the mark, but the show can still be saved.
   if show.can_call() { "Carry on, and call one back." } else { "This is the finale!" }

@@ -22,7 +22,7 @@ pub view Roster() {
     <h2 id="roster-title">"Call a ball back"</h2>
     if game.pattern.throws.is_empty() { <p>"The balls that you throw will be listed here."</p> }
     <ol aria-labelledby="roster-title">
-      for throw in game.pattern.throws key throw.start { <li><Entry throw={throw}/></li> }
+      for throw in game.pattern.throws key throw.id() { <li><Entry throw={throw}/></li> }
     </ol>
   </div>
 }
@@ -34,20 +34,20 @@ view Entry(throw: Throw) {
 
   fn press(click: PointerEvent) {
     if not @presses.take_click(click, throw.is_called()) { return }
-    if @keeps { game.keep() } else { game.call(throw) }
+    if @keeps { game.keep() } else { game.call(throw.id()) }
   }
 
   <button
     class="plain tone-{throw.drum.name}"
     class.called={throw.is_called()}
-    class.marked={game.marked == throw}
+    class.marked={game.marked == throw.id()}
     class.keeps={@keeps}
     aria-label="{if @keeps { "Keep" } else { "Call back" }} {name_of(throw)}"
     aria-disabled={not (game.can_call or @keeps)}
-    on.pointerenter={game.single_out(throw)}
-    on.pointerleave={game.stop_singling_out(throw)}
-    on.focus={game.single_out(throw)}
-    on.blur={game.stop_singling_out(throw)}
+    on.pointerenter={game.single_out(throw.id())}
+    on.pointerleave={game.stop_singling_out(throw.id())}
+    on.focus={game.single_out(throw.id())}
+    on.blur={game.stop_singling_out(throw.id())}
     on.pointerdown={@presses.pointer_down(event)}
     on.pointerup={@presses.pointer_up(event)}
     on.click={press(event)}
@@ -58,6 +58,6 @@ view Entry(throw: Throw) {
     if @keeps { <span class="offer">"Keep"</span> }
     <span class="name">"{throw.drum.label} "<b>"{throw.height}"</b></span>
     if @keeps { <kbd>"K"</kbd> }
-    if game.marked == throw { <kbd>"B"</kbd> }
+    if game.marked == throw.id() { <kbd>"B"</kbd> }
   </button>
 }

@@ -26,12 +26,16 @@ pub data Scene {
   arms: F64,
   now: F64,
   spilled_at: F64? = none,
-  // The last ball to have come back. It leaves the pattern half a beat before it's seen to land.
+  // The last ball to have come back.
   landed: Throw? = none,
+  // What `with_landed` gives. It's kept here, since every drum and hand reads it on every frame.
+  seen_throws: List<Throw>,
 }
 
-fn Scene.has_ball(self, is_wanted: fn(Throw) -> Bool) -> Bool {
-  @pattern.throws.any(is_wanted) or (@landed is some(throw) and is_wanted(throw))
+// The balls whose strikes and catches are shown. One that comes back leaves the pattern half a beat
+// before it's seen to land, so it's put back here.
+pub fn with_landed(pattern: Pattern, landed: Throw?) -> List<Throw> {
+  if landed is some(throw) { pattern.throws + [throw] } else { pattern.throws }
 }
 
 pub fn Scene.hand(self, hand: Int) -> Point { @layout.hand(hand, @arms) }
@@ -86,7 +90,7 @@ pub fn hop(from: Point, to: Point) -> Arc { Arc { from, to, peak: min(from.y, to
 pub fn Scene.ringing(self, drum: Drum) -> F64 {
   beat = whole(@now)
   is_struck = @is_played(beat)
-    and @has_ball(throw => throw.drum == drum and throw.catcher(beat + 1) is not none)
+    and @seen_throws.any(throw => throw.drum == drum and throw.catcher(beat + 1) is not none)
   if is_struck { 1.0 - (@now - F64(beat)) } else { 0.0 }
 }
 
@@ -94,7 +98,7 @@ pub fn Scene.ringing(self, drum: Drum) -> F64 {
 // no catch within half a beat.
 pub fn Scene.since_catch(self, hand: Int) -> F64? {
   beat = whole(@now + 0.5)
-  is_catching = @is_played(beat) and @has_ball(throw => throw.catcher(beat) == hand)
+  is_catching = @is_played(beat) and @seen_throws.any(throw => throw.catcher(beat) == hand)
   if is_catching { @now - F64(beat) } else { none }
 }
 

@@ -4,7 +4,7 @@ const throw = Throw { start: 10, height: 3, drum: :snare, hands: 3 }
 fn scene_at(now: F64) -> Scene {
   var pattern = Pattern()
   _ = pattern.add(throw)
-  Scene { layout: layout.wide, pattern, arms: 4.0, now }
+  Scene { layout: layout.wide, pattern, arms: 4.0, now, seen_throws: with_landed(pattern, none) }
 }
 
 test "a ball is on its drum at each strike, and in the next hand at each catch" {
@@ -34,7 +34,8 @@ test "a drum rings only in the beat after it's struck" {
 test "a ball that has left the pattern is still seen to strike, land and hop to its rest" {
   called = throw.called_on(14)
   rest = Point { x: 480.0, y: 360.0 }
-  scene = Scene { ..scene_at(15.75), pattern: Pattern(), landed: called }
+  seen_throws = with_landed(Pattern(), called)
+  scene = Scene { ..scene_at(15.75), pattern: Pattern(), landed: called, seen_throws }
   expect scene.ringing(:snare) == 0.25 and scene.since_catch(1) == -0.25
   expect scene.landing_at(rest) == scene_at(15.75).ball_at(throw, 15.75)
   expect Scene { ..scene, now: 16.0 }.landing_at(rest)?.pair() == scene.hand(1).pair()

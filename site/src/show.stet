@@ -1,7 +1,7 @@
 // The rules of a performance, a whole beat at a time.
 import ./kit { Drum }
 import ./pattern { Pattern, Refusal, could_go_on, is_call, is_first_clash }
-import ./throws { HandCount, Height, Throw, highest, lowest, never_clash }
+import ./throws { BallId, HandCount, Height, Throw, highest, lowest, never_clash }
 
 pub const chorus_beats = 32
 pub const bar_beats = 4
@@ -76,6 +76,16 @@ pub fn Show.is_under_way(self) -> Bool {
 }
 
 pub fn Show.has_ball_ready(self) -> Bool { @ending is none and @waiting > 0 and @beat >= @ready_on }
+
+// This is none once the ball has come back.
+pub fn Show.place_of(self, id: BallId) -> Int? {
+  claim if result is some(ball) { 0 <= ball < @pattern.throws.size }
+  claim every ball in 0..@pattern.throws.size {
+    (result == ball) == (@pattern.throws[ball].id() == id)
+  }
+
+  @pattern.throws.find_where(throw => throw.id() == id)
+}
 
 // The ball that's on its way back.
 pub fn Show.returning(self) -> Throw? { @pattern.throws[try @called] }

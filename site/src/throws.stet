@@ -16,6 +16,13 @@ pub type HandCount = Int where it >= 2
 // round is endless, unless the ball is called back, which gives it a last catch.
 pub data Throw { start: Int, height: Height, drum: Drum, hands: HandCount, last_catch: Int? = none }
 
+// The page always knows a ball by this. It's the beat of its throw, which no other ball of a show
+// has, and which no move changes. The rules use a ball's place in the pattern's `throws`, which
+// holds only until an older ball comes back. `Show.place_of` goes from the one to the other.
+pub type BallId = distinct Int
+
+pub fn Throw.id(self) -> BallId { BallId(@start) }
+
 // Two balls that would land in one hand on one beat.
 pub data Clash { beat: Int, hand: Int }
 
