@@ -7,6 +7,7 @@ data Spot { beat: Int, height: Height }
 
 // The ball whose call would leave the most lights in this chorus, and the oldest on a tie.
 pub fn best_call(show: Show) -> Int? {
+  // The 2 is written out, so that a change to `curtain_waiting` breaks this claim.
   claim (result is not none) == (show.waiting >= 2 and show.is_stuck() and show.can_call())
   claim if result is some(best) {
     0 <= best < show.pattern.throws.size and every ball in 0..show.pattern.throws.size {
@@ -42,6 +43,7 @@ spec fn lights_after_call(show: Show, ball: Int) -> Int {
   spots_left(show).count(spot => is_lit_by_call(show, ball, spot))
 }
 
+// A light is the same for every drum, as `Show.is_open` claims, so the kick stands for them all.
 spec fn is_lit_by_call(show: Show, ball: Int, spot: Spot) -> Bool {
   var called = show
   called.call(ball)
@@ -54,6 +56,7 @@ fn spots_left(show: Show) -> List<Spot> {
     result.has(spot) == (show.beat <= spot.beat < show.next_chorus_on)
   }
 
+  // The 7 is written out, so that a change to `lowest` or `highest` breaks this claim.
   claim result.size == (show.next_chorus_on - show.beat) * 7
 
   heights = highest - lowest + 1
@@ -80,6 +83,7 @@ fn call_that_lights(show: Show, spot: Spot) -> Int? {
     (result == ball) == is_lit_by_call(show, ball, spot)
   }
 
+  // Any drum would do, since it makes no difference to the catches.
   throw = Throw { ..show.planned(Aim { drum: :kick, height: spot.height }), start: spot.beat }
   ball = try show.pattern.throws.find_where(other => throw.clashes_with(other))
   var trial = copy show

@@ -38,7 +38,7 @@ pub fn press(event: KeyEvent) {
   // A space bar that's still down when a card appears would press its button.
   if event.key == " " and event.repeat and not game.is_in_lobby { event.prevent_default() }
 
-  // Otherwise, outside play, the space bar and the arrows are left to the browser.
+  // While no throw can be made, the space bar and the arrows are left to press buttons and scroll.
   commands = if game.takes_throws { all_commands } else { general_commands }
   order = @listener.press(event, commands) else return
   match order {

@@ -6,7 +6,7 @@ import ./show { Show, chorus_beats }
 import ./throws { HandCount, Height, Throw }
 
 // Anyone can write a link, so this keeps one from asking for more than the page could draw. The
-// longest show that a search has found, with no calls, needs 68.
+// longest show that a search has found needs 118.
 const most_arms = 128
 
 // This is none if the pattern is one that `decode` would turn away.
@@ -90,6 +90,7 @@ pub proof fn reads_back(pattern: Pattern) {
   claim if encode(pattern) is some(text) { decode(text) == pattern }
 }
 
+// The 128 is written out, so that a lower `most_arms` breaks this proof.
 pub proof fn a_show_has_a_link(show: Show) {
   require show.arms <= 128 and not show.pattern.throws.is_empty()
   claim has_link(show.lasting_pattern())

@@ -29,6 +29,7 @@ pub proof fn keeping_can_wait_for_a_throw(show: Show, aim: Aim) {
   claim if thrown(show, aim).can_keep() { kept(thrown(show, aim)) == thrown(kept(show), aim) }
 }
 
+// Each of these gives the show after one move, since a claim can't edit a value.
 spec fn called(show: Show, ball: Int) -> Show {
   var after = show
   after.call(ball)
@@ -41,6 +42,8 @@ spec fn kept(show: Show) -> Show {
   after
 }
 
+// These two can't be spec functions, which have to be known to return. A beat or a throw could stop
+// on an overflow, so what's proved of them covers the ones that don't.
 fn ticked(show: Show) -> Show {
   var after = show
   after.tick()

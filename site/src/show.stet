@@ -135,7 +135,8 @@ pub fn Show.throw(edit self, aim: Aim) -> Outcome {
   claim @applause == old @applause
   claim @ending == old @ending or @drops == max_drops
 
-  // It never keeps the player from a waiting ball for more than two beats.
+  // It never keeps the player from a waiting ball for more than two beats. The 2 is written out,
+  // so that a longer `reload_beats` breaks this claim.
   claim result is :no_ball or @beat < @ready_on <= @beat + 2
 
   if not @has_ball_ready() { return :no_ball }
@@ -152,6 +153,7 @@ pub fn Show.throw(edit self, aim: Aim) -> Outcome {
 }
 
 pub fn Show.can_call(self) -> Bool {
+  // The 4 is written out, so that a change to `max_waiting` breaks this claim.
   claim result
     == (@ending is none
       and not @pattern.throws.any(throw => throw.is_called())

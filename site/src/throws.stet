@@ -116,7 +116,7 @@ fn Throw.visits(self, hand: Int) -> Pulse {
   Pulse { first: @start + (hand + 1) * @height, period: @hands * @height }
 }
 
-// This is much quicker than finding the first clash.
+// For a ball that isn't called, this is much quicker than finding the first clash.
 pub fn Throw.clashes_with(self, other: Throw) -> Bool {
   claim result == not never_clash(self, other)
 
@@ -133,7 +133,11 @@ pub fn Throw.clashes_with(self, other: Throw) -> Bool {
     return false
   }
 
+  // A pulse goes on past this ball's last catch, which `first_clash` allows for. It's slower, but
+  // no move asks about a ball that's called.
   if @is_called() { return @first_clash(other) is not none }
+
+  // Both rounds are endless, so they clash if their visits to any one hand ever meet.
   for hand in 0..min(@hands, other.hands) {
     if @visits(hand).meets(other.visits(hand)) { return true }
   }
