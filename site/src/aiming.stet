@@ -1,6 +1,6 @@
 // The pointer on the stage. A mouse throws as its button goes down. A finger can't aim without
 // touching, so it throws as it's lifted.
-import ./doubles { Opener }
+import ./doubles { OpenerPress }
 import ./game
 import ./layout { Layout, Point }
 import ./presses { is_finger }
@@ -10,7 +10,7 @@ data Finger {
   id: Int,
   aim: Aim,
   // The last opener before it landed. It's never the second half of one that came later.
-  opener: Opener,
+  opener: OpenerPress,
   // The aim to go back to if it's the second half of this one.
   earlier_aim: Aim,
 }

@@ -4,12 +4,12 @@ import ./presses { Press, double_reach, doubt_ms, entry_double_tap_ms, is_by_key
 
 // The first rule is for an opener, which is a click or tap that hurries, starts or carries on a
 // show, or closes the help. Its second half may land on anything, so it's known by time and place.
-pub type Opener { press: Press? = none }
+pub type OpenerPress { press: Press? = none }
 
-pub var last_opener = Opener {}
+pub var last_opener = OpenerPress {}
 
 pub fn note_opener(click: PointerEvent) {
-  if not is_by_key(click) { @last_opener = Opener { press: Press(click) } }
+  if not is_by_key(click) { @last_opener = OpenerPress { press: Press(click) } }
 }
 
 // A button that hurries, starts or carries on a show.
@@ -25,7 +25,7 @@ pub view OpenerButton(on.press, children: view(), ...button) {
   </button>
 }
 
-pub fn Opener.is_doubled_by(self, event: PointerEvent) -> Bool {
+pub fn OpenerPress.is_doubled_by(self, event: PointerEvent) -> Bool {
   first = @press else return false
   second = Press(event)
   second.at - first.at <= doubt_ms and second.distance_to(first) <= double_reach
