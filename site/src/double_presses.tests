@@ -99,7 +99,7 @@ test "after any double click that uncovers the stage, it takes another click to 
   opener = each(Opener.all.filter(opener => opener is not :hurry))
   (tab, _) = ready_for(opener, :desktop)
 
-  // These put the second click on the stage, where a card's button already is.
+  // The second click has to land on the stage, which for these two takes some arranging.
   if opener is :start { tab.resize(390, 760) }
   if opener is :backdrop { tab.point_at(css("dialog"), -100.0, 100.0) }
   tab.double_click(if opener is :backdrop { css("dialog") } else { opener.label })

@@ -1,5 +1,6 @@
 // Whether a press is the second half of a double click or tap, which does nothing. There are three
 // rules, which differ on purpose. On any other button, such as Mute, a double is two presses.
+// Stet itself also drops a second half that lands on a button which the first half put there.
 import ./presses { Press, double_reach, doubt_ms, entry_double_tap_ms, is_by_key }
 
 // The first rule is for an opener, which is a click or tap that hurries, starts or carries on a
